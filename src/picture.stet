@@ -1,0 +1,43 @@
+// Pictures in memory.
+
+// Red, green, blue and alpha, from the lowest byte up. The colors aren't multiplied by alpha.
+pub type Pixel = u32
+
+pub type Channel = Int where 0 <= it < 4
+
+pub const red = 0
+pub const green = 1
+pub const blue = 2
+pub const alpha = 3
+
+// A width or a height. The range is PNG's.
+pub type Side = Int where 1 <= it < 1 << 31
+
+// Pixels with 8 bits to a channel, row by row from the top.
+pub data Plane { width: Side, height: Side, pixels: List<Pixel> }
+  where pixels.size == width * height
+
+// A picture with 16 bits to a channel has each channel's high byte in `plane`, and its low byte at
+// the same place in `low_bytes`.
+pub data Picture { plane: Plane, low_bytes: List<Pixel>? = none }
+  where if low_bytes is some(low) { low.size == plane.pixels.size }
+
+pub fn rgba(r: u8, g: u8, b: u8, a: u8) -> Pixel {
+  u32(r) | (u32(g) << 8) | (u32(b) << 16) | (u32(a) << 24)
+}
+
+pub fn sample(pixel: Pixel, channel: Channel) -> u8 { u8.wrap(pixel >> (8 * channel)) }
+
+pub fn Plane.filled_by(width: Side, height: Side, pixel_at: fn(Int, Int) -> Pixel) -> Plane {
+  var pixels = List.filled(width * height, Pixel(0))
+  for y in 0..height {
+    for x in 0..width { pixels[y * width + x] = pixel_at(x, y) }
+  }
+
+  Plane { width, height, pixels }
+}
+
+test "a pixel gives back its channels" (r: u8, g: u8, b: u8, a: u8) {
+  pixel = rgba(r, g, b, a)
+  expect [red, green, blue, alpha].map(channel => sample(pixel, channel)) == [r, g, b, a]
+}

@@ -1,0 +1,103 @@
+import ./samples { Sketch }
+
+// Builds a file from its header's fields, its filtered rows and any other chunks.
+fn file_of(
+  size: (u32, u32),
+  depth: u8,
+  color_type: u8,
+  rows: [u8],
+  others: [(Str, [u8])] = [],
+  interlace: u8 = 0,
+) -> List<u8> {
+  var file = signature.list()
+  put_chunk(edit file, "IHDR", concat([
+    size.0.be_bytes(),
+    size.1.be_bytes(),
+    [depth, color_type, 0, 0, interlace],
+  ]))
+  for (kind, body) in others { put_chunk(edit file, kind, body) }
+  put_chunk(edit file, "IDAT", gzip.compress(rows, format: :zlib))
+  put_chunk(edit file, "IEND", [])
+  file
+}
+
+fn pixels_of(file: [u8]) -> List<Pixel> { decode(file).plane.pixels }
+fn grays(levels: [u8]) -> List<Pixel> { levels.map(level => rgba(level, level, level, 255)) }
+
+test "reading undoes writing" (sketch: Sketch) {
+  expect decode(encode(sketch.picture())) == sketch.picture()
+}
+
+test "each color type, worked by hand" {
+  expect pixels_of(file_of((3, 1), 2, 0, [0, 0b00_01_11_00])) == grays([0, 85, 255])
+  expect pixels_of(file_of((1, 1), 8, 2, [0, 1, 2, 3])) == [rgba(1, 2, 3, 255)]
+  expect pixels_of(file_of((1, 1), 8, 4, [0, 7, 9])) == [rgba(7, 7, 7, 9)]
+  expect pixels_of(
+    file_of((2, 1), 1, 3, [0, 0b1000_0000], [("PLTE", [1, 2, 3, 4, 5, 6]), ("tRNS", [9])])
+  ) == [rgba(4, 5, 6, 255), rgba(1, 2, 3, 9)]
+
+  deep = decode(file_of((1, 1), 16, 6, [0, 1, 2, 3, 4, 5, 6, 7, 8]))
+  expect deep.plane.pixels == [rgba(1, 3, 5, 7)] and deep.low_bytes == [rgba(2, 4, 6, 8)]
+}
+
+test "a transparent color keeps its channels" {
+  expect pixels_of(file_of((2, 1), 8, 2, [0, 1, 2, 3, 1, 2, 4], [("tRNS", [0, 1, 0, 2, 0, 3])]))
+    == [rgba(1, 2, 3, 0), rgba(1, 2, 4, 255)]
+}
+
+test "each filter, worked by hand" {
+  rows: List<u8> = [1, 10, 5, 2, 1, 250, 3, 1, 1, 4, 1, 1]
+  expect pixels_of(file_of((2, 4), 8, 0, rows)) == grays([10, 15, 11, 9, 6, 8, 7, 9])
+}
+
+test "an interlaced file's passes go to their places" {
+  rows: List<u8> = [0, 1, 0, 3, 0, 7, 9, 0, 2, 0, 8, 0, 4, 5, 6]
+  expect pixels_of(file_of((3, 3), 8, 0, rows, interlace: 1)) == grays([1, 2, 3, 4, 5, 6, 7, 8, 9])
+}
+
+test "invalid files are refused" {
+  expect decode("GIF89a") fails :not_png
+  expect decode(file_of((0, 1), 8, 0, [0])) fails :bad_header
+  expect decode(file_of((1, 1), 4, 2, [0, 0, 0])) fails :bad_header
+  expect decode(file_of((1, 1), 8, 0, [5, 0])) fails :bad_pixels
+  expect decode(file_of((1, 1), 8, 0, [0, 0, 0])) fails :bad_pixels
+  expect decode(file_of((1, 1), 8, 3, [0, 1], [("PLTE", [1, 2, 3])])) fails :bad_pixels
+  expect decode(file_of((1, 1), 8, 0, [0, 0], [("tRNS", [1])])) fails :bad_chunk
+  expect decode(file_of((1, 1), 8, 0, [0, 0], [("CgBI", [])])) fails :bad_chunk
+  expect decode(file_of((1, 1), 8, 0, [0, 0], [("acTL", [])])) fails :animated
+}
+
+test "a huge size with no data behind it is refused" {
+  side = each(u32(100_000), 0x7fff_ffff)
+  expect decode(file_of((side, side), 16, 6, [0, 0])) fails :bad_pixels
+}
+
+test "a file that's cut short or changed anywhere is refused" {
+  file = file_of((2, 1), 8, 0, [0, 1, 2])
+  for at in 0..file.size {
+    expect decode(file[..at]) fails _
+    var changed = copy file
+    changed[at] ^= 0x10
+    expect decode(changed) fails _
+  }
+}
+
+// These have correct checksums, so they reach the code behind those.
+test "of any header's rows, only one length is accepted" (
+  width: samples.SmallSide,
+  color_type: ColorType,
+  depth_power: u8,
+  is_interlaced: Bool,
+  filler: u8,
+) {
+  depth = u8(1) << (depth_power % 5)
+  var accepted = 0
+  for size in 0..40 {
+    rows = List.filled(size, filler % 5)
+    file = file_of((u32(width), 2), depth, color_type.code, rows, interlace: u8(Int(is_interlaced)))
+    _ = decode(file) catch _ { continue }
+    accepted += 1
+  }
+
+  expect accepted <= 1
+}
