@@ -1,0 +1,61 @@
+// Scales a picture to any size, in integer arithmetic.
+import ./picture { Pixel, Plane, Side, alpha, rgba, sample }
+
+// Each new pixel is the average of the area that it covers, which is what drawing the same shapes
+// at that size would give. So enlarging by a whole factor repeats pixels, and flat areas keep their
+// exact color.
+pub fn resized(source: Plane, width: Side, height: Side) -> Plane {
+  if source.width == width and source.height == height { return source }
+  columns = spans(source.width, width)
+  rows = spans(source.height, height)
+  Plane.filled_by(width, height, (x, y) => average(source, columns[x], rows[y]))
+}
+
+// The run of old pixels that a new one covers along one side, and how much of each it covers.
+data Span { first: Size, shares: List<u32> }
+
+// Measured in units of 1 / (old_side * new_side), every pixel's edges are whole numbers.
+fn spans(old_side: Side, new_side: Side) -> List<Span> {
+  List.filled_by(new_side, index => {
+    (start, end) = (index * old_side, (index + 1) * old_side)
+    first = start / new_side
+    shares = List.filled_by(end.ceil_div(new_side) - first, i => {
+      u32(min(end, (first + i + 1) * new_side) - max(start, (first + i) * new_side))
+    })
+
+    Span { first, shares }
+  })
+}
+
+fn average(source: Plane, columns: Span, rows: Span) -> Pixel {
+  corner = rows.first * source.width + columns.first
+  first = source.pixels[corner]
+  var differences: Pixel = 0
+  for y in 0..rows.shares.size {
+    start = corner + y * source.width
+    for pixel in source.pixels[start..start + columns.shares.size] { differences |= pixel ^ first }
+  }
+
+  if differences == 0 { return first }
+
+  // Colors are weighted by their alpha, so that those of transparent pixels don't show.
+  var coverage = 0, colors = [0; 3]
+  for y, row_share in rows.shares {
+    for x, column_share in columns.shares {
+      pixel = source.pixels[corner + y * source.width + x]
+      weight = Int(row_share) * column_share * sample(pixel, alpha)
+      coverage += weight
+      for channel in 0..3 { colors[channel] += weight * sample(pixel, channel) }
+    }
+  }
+
+  if coverage == 0 { return first }
+  rgba(
+    rounded(colors[0], coverage),
+    rounded(colors[1], coverage),
+    rounded(colors[2], coverage),
+    rounded(coverage, source.pixels.size),
+  )
+}
+
+fn rounded(total: Int, weight: Int) -> u8 { u8((total + weight / 2) / weight) }
