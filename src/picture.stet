@@ -22,6 +22,13 @@ pub data Plane { width: Side, height: Side, pixels: List<Pixel> }
 pub data Picture { plane: Plane, low_bytes: List<Pixel>? = none }
   where if low_bytes is some(low) { low.size == plane.pixels.size }
 
+// All that a decoder has to be told about a picture. A deep one has 16 bits to a channel.
+pub data Shape { width: Side, height: Side, is_deep: Bool }
+
+pub fn Picture.shape(self) -> Shape {
+  Shape { width: @plane.width, height: @plane.height, is_deep: @low_bytes is not none }
+}
+
 pub fn rgba(r: u8, g: u8, b: u8, a: u8) -> Pixel {
   u32(r) | (u32(g) << 8) | (u32(b) << 16) | (u32(a) << 24)
 }

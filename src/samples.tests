@@ -1,6 +1,6 @@
 // Pictures for the tests of several modules.
 import random
-import ./picture { Picture, Pixel, Plane, Side }
+import ./picture { Picture, Pixel, Plane, Side, rgba }
 
 pub type SmallSide = Int where 1 <= it <= 9
 
@@ -19,4 +19,29 @@ pub fn Sketch.picture(self) -> Picture {
 pub fn noise(width: Side, height: Side, seed: u8) -> Plane {
   var rng = random.new(seed)
   Plane.filled_by(width, height, (_, _) => u32(rng.below(1 << 32)))
+}
+
+pub table Theme { light; dark; disabled }
+
+// A shaded disc with a bar across it and smooth edges. Each `design` has the bar somewhere else.
+pub fn icon(side: Side, theme: Theme = :light, design: Int = 0) -> Picture {
+  plane = Plane.filled_by(side, side, (x, y) => {
+    var covered = 0, on_bar = 0
+    for i in 0..16 {
+      (u, v) = ((8 * x + 2 * (i % 4) + 1) * 25 / side, (8 * y + 2 * (i / 4) + 1) * 25 / side)
+      if (u - 100) * (u - 100) + (v - 100) * (v - 100) > 90 * 90 { continue }
+      covered += 1
+      if (2 * u + (design - 1) * v - 100 * design - 100).abs() < 40 { on_bar += 1 }
+    }
+
+    if covered == 0 { return 0 }
+    (bar, shade, opacity) = (u8(200 * on_bar / covered), u8(50 * y / side), u8(255 * covered / 16))
+    match theme {
+      :light => rgba(bar + 20, bar / 2 + shade + 90, 230 - bar, opacity)
+      :dark => rgba(235 - bar, 170 - shade - bar / 2, bar / 4 + 30, opacity)
+      :disabled => rgba(bar / 4 + shade + 99, bar / 4 + shade + 99, bar / 4 + shade + 99, opacity / 2)
+    }
+  })
+
+  Picture { plane }
 }

@@ -1,0 +1,38 @@
+import ./picture { rgba }
+import ./samples { Sketch, Theme, icon }
+
+fn reads_back(picture: Picture, parent: read Picture?) -> Bool {
+  decode(encode(picture, parent), picture.shape(), parent) == picture
+}
+
+test "a picture reads back alone" (sketch: Sketch) { expect reads_back(sketch.picture(), none) }
+
+test "a picture reads back from any parent" (sketch: Sketch, parent: Sketch) {
+  expect reads_back(sketch.picture(), parent.picture())
+}
+
+test "an icon reads back from each size and theme" {
+  expect reads_back(icon(16, each(Theme.all)), icon(each(12, 16, 32), each(Theme.all)))
+}
+
+test "hand-sharpened edges and hidden colors read back" {
+  var sharpened = icon(16)
+  for at, edit pixel in sharpened.plane.pixels {
+    pixel = if pixel >> 24 >= 128 { pixel | 0xff00_0000 } else { rgba(u8(at), 0, 255, 0) }
+  }
+
+  expect reads_back(sharpened, icon(32))
+}
+
+test "any bytes decode to a picture of the right shape" (
+  body: List<u8>,
+  sketch: Sketch,
+  parent: Sketch,
+) {
+  shape = sketch.picture().shape()
+  expect decode(body, shape, parent.picture()).shape() == shape
+}
+
+test "a larger size makes an icon cheaper" {
+  expect encode(icon(16), icon(64)).size < encode(icon(16), none).size * 3 / 4
+}
