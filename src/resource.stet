@@ -1,0 +1,140 @@
+// The resource file. Its numbers are LEB128, apart from checksums, which are 4 bytes, lowest first.
+//
+//   "ICLD", and a byte for the version
+//   the catalog's size, and the catalog, deflated. For each picture, in order of name, it has:
+//       a byte for how much of the last name this one starts with, the rest of the name, and a 0
+//       the width, the height, and a byte that's 1 for 16-bit channels and otherwise 0
+//   for each picture:
+//       0 if it's stored alone, or else 1 + its parent's position
+//       the size of its body
+//       the CRC-32 of its pixels
+//   the CRC-32 of all of the above
+//   the bodies, in order
+//
+// The catalog doesn't depend on the tree. So the file's size is a constant plus the pictures'
+// costs.
+import crc
+import cursor
+import gzip
+import leb128
+import ./ancestry
+import ./codec
+import ./picture { Shape, Side }
+
+const magic = "ICLD"
+
+// Any change to how a body is modeled needs a new version.
+const version = 1
+
+pub table Invalid | message: Str {
+  not_a_resource  | "it isn't an icon resource"
+  unknown_version | "it's from another version of this program"
+  wrong_size      | "it's cut short, or has extra bytes"
+  bad_index       | "its index is damaged"
+  unsafe_name     | "a name in it isn't a plain relative path"
+  bad_parents     | "its dependencies form a cycle, or lead to a missing picture"
+}
+
+pub data Entry { name: Text, shape: Shape, parent: Size?, checksum: u32, body: List<u8> }
+
+// A picture's depth is how many ancestors it has.
+pub type Resource { pub readonly entries: List<Entry>, pub readonly depths: List<Size> }
+  // Even in a file that someone has forged, no picture is its own ancestor.
+  claim ancestry.descends(@entries.map(entry => entry.parent), @depths)
+
+// All the bytes that a picture adds to the file, apart from its line in the catalog.
+pub fn cost(parent: Size?, body_size: Size) -> Size {
+  var record = List<u8>()
+  put_record(edit record, parent, body_size, 0)
+  record.size + body_size
+}
+
+fn put_record(edit file: List<u8>, parent: Size?, body_size: Size, checksum: u32) {
+  leb128.put(edit file, if parent is some(position) { u64(position) + 1 } else { 0 })
+  leb128.put(edit file, u64(body_size))
+  file.put_le32(checksum)
+}
+
+// The entries have to be in order of name.
+pub fn write(entries: [Entry]) -> List<u8> {
+  var catalog = List<u8>(), last_name: [u8] = []
+  for entry in entries {
+    name = entry.name.bytes
+    shared = min(name.common_prefix(last_name).size, 255)
+    catalog.extend(concat([[u8(shared)], name[shared..], [0]]))
+    leb128.put(edit catalog, u64(entry.shape.width))
+    leb128.put(edit catalog, u64(entry.shape.height))
+    catalog.push(u8(Int(entry.shape.is_deep)))
+    last_name = name
+  }
+
+  var file = concat([magic, [version]])
+  cursor.put_length_prefixed(edit file, gzip.compress(catalog, format: :raw))
+  for entry in entries {
+    put_record(edit file, entry.parent, entry.body.size, entry.checksum)
+  }
+
+  file.put_le32(crc.crc32(0, file))
+  for entry in entries { file.extend(entry.body) }
+  file
+}
+
+// Checks all but the bodies, which are checked as they're decoded.
+pub fn read(file: [u8]) -> Resource fails Invalid {
+  if not file.starts_with(magic) { fail Invalid.not_a_resource }
+  entries = read_entries(file) catch cursor.Error(_) { fail Invalid.wrong_size }
+  for at, entry in entries {
+    if not is_safe_name(entry.name) { fail Invalid.unsafe_name }
+    if at > 0 and entries[at - 1].name >= entry.name { fail Invalid.bad_index }
+    if entry.body.size < codec.min_body_size(entry.shape) { fail Invalid.bad_index }
+  }
+
+  depths = ancestry.depths_of(entries.map(entry => entry.parent)) else fail Invalid.bad_parents
+  Resource { entries, depths }
+}
+
+fn read_entries(file: [u8]) -> List<Entry> {
+  var input = cursor.new(file)
+  _ = input.bytes(magic.size)
+  if input.u8() != version { fail Invalid.unknown_version }
+  catalog = read_catalog(input.length_prefixed(), file.size) catch cursor.Error(_) | gzip.Error(_) {
+    fail Invalid.bad_index
+  }
+
+  var entries = List<Entry>(), body_sizes = List<Size>()
+  for (name, shape) in take catalog {
+    parent = Size.of(input.varint_size() - 1)
+    body_sizes.push(input.varint_size())
+    entries.push(Entry { name, shape, parent, checksum: input.le32(), body: [] })
+  }
+
+  index_checksum = crc.crc32(0, file[..input.position()])
+  if input.le32() != index_checksum { fail Invalid.bad_index }
+  for at, edit entry in entries { entry.body = input.bytes(body_sizes[at]) }
+  if not input.is_at_end() { fail Invalid.wrong_size }
+  entries
+}
+
+fn read_catalog(deflated: [u8], file_size: Size) -> List<(Text, Shape)> {
+  catalog = gzip.decompress(deflated, format: :raw)
+  var input = cursor.new(catalog), lines = List<(Text, Shape)>(), name = List<u8>()
+  while not input.is_at_end() {
+    // Each picture has a record in the file too, which limits how many a short file can list.
+    shared = input.u8()
+    if shared > name.size or lines.size >= file_size { fail Invalid.bad_index }
+    name.truncate(shared)
+    name.extend(input.bytes_until(0))
+    width = Side.of(input.varint_size()) else fail Invalid.bad_index
+    height = Side.of(input.varint_size()) else fail Invalid.bad_index
+    depth = input.u8()
+    if depth > 1 { fail Invalid.bad_index }
+    text = name.utf8() else fail Invalid.bad_index
+    lines.push((text, Shape { width, height, is_deep: depth == 1 }))
+  }
+
+  lines
+}
+
+fn is_safe_name(name: Str) -> Bool {
+  name.split('/').all(part => part != "" and part != "." and part != "..")
+}
