@@ -1,0 +1,136 @@
+// Picks the links that are worth measuring. It goes by how pictures look, so names don't matter.
+import parallel
+import ./picture { Plane, Picture, alpha, blue, green, red, sample }
+import ./scale
+
+const thumbnail_side = 8
+const cells = thumbnail_side * thumbnail_side
+
+// `look` is a thumbnail. `outline` says only where the picture is solid and where its edges are,
+// which its other themes share.
+data Likeness { width: Int, height: Int, look: [u8; 4 * cells], outline: [u8; 2 * cells] }
+
+// The kinds of parent. They take turns, so that many of one kind can't crowd out the others.
+table Kind {
+  larger
+  same_outline
+  same_look
+  smaller
+}
+
+const turns: [Kind; 8] = [
+  :larger,
+  :same_outline,
+  :same_look,
+  :larger,
+  :smaller,
+  :same_outline,
+  :larger,
+  :same_look,
+]
+
+data Match { distance: Int, picture: Size }
+
+// Returns `count` possible parents for each picture, or all the others if there aren't that many.
+pub fn parents_to_try(pictures: [Picture], count: Size) -> List<List<Size>> {
+  likenesses = parallel.map(pictures, picture => likeness_of(picture.plane))
+  parallel.filled_by(pictures.size, child => take_turns(nearest(likenesses, child, count), count))
+}
+
+fn likeness_of(plane: Plane) -> Likeness {
+  var look = [u8(0); 4 * cells], solid = [0; cells], edges = [0; cells]
+  for cell, pixel in scale.resized(plane, thumbnail_side, thumbnail_side).pixels {
+    opacity = sample(pixel, alpha)
+    for channel in [red, green, blue] {
+      look[4 * cell + channel] = u8(Int(sample(pixel, channel)) * opacity / 255)
+    }
+
+    look[4 * cell + alpha] = opacity
+    solid[cell] = opacity
+  }
+
+  for y in 1..plane.height {
+    first_cell = y * thumbnail_side / plane.height * thumbnail_side
+    (above, row) = (plane.pixels.chunk(y - 1, plane.width), plane.pixels.chunk(y, plane.width))
+    for x in 1..plane.width {
+      if row[x] == row[x - 1] and row[x] == above[x] { continue }
+      edges[first_cell + x * thumbnail_side / plane.width] += contrast(row[x], row[x - 1])
+        + contrast(row[x], above[x])
+    }
+  }
+
+  var outline = [u8(0); 2 * cells]
+  stretch(solid, edit outline[..cells])
+  stretch(edges, edit outline[cells..])
+  Likeness { width: plane.width, height: plane.height, look, outline }
+}
+
+// How much two pixels differ in color, as far as both of them show.
+fn contrast(a: picture.Pixel, b: picture.Pixel) -> Int {
+  difference =
+    [red, green, blue].sum(channel => (Int(sample(a, channel)) - sample(b, channel)).abs())
+  difference * min(sample(a, alpha), sample(b, alpha))
+}
+
+// Scales the levels so that the highest is 255, since a theme may fade them all.
+fn stretch(levels: [Int], edit stretched: [u8]) {
+  highest = levels.max() else return
+  if highest == 0 { return }
+  for cell, level in levels { stretched[cell] = u8(level * 255 / highest) }
+}
+
+// Returns up to `count` pictures of each kind, with the most alike first.
+simd fn nearest(likenesses: [Likeness], child: Size, count: Size) -> List<List<Match>> {
+  var best = List.filled(Kind.all.size, List<Match>())
+  own = likenesses[child]
+  for picture, other in likenesses {
+    if picture == child { continue }
+    by_look = Match { distance: distance(own.look, other.look), picture }
+    if other.width == own.width and other.height == own.height {
+      by_outline = Match { distance: distance(own.outline, other.outline), picture }
+      keep_if_near(edit best[Int(Kind.same_outline)], by_outline, count)
+      keep_if_near(edit best[Int(Kind.same_look)], by_look, count)
+    } else {
+      kind: Kind = if other.width * other.height > own.width * own.height {
+        :larger
+      } else {
+        :smaller
+      }
+
+      keep_if_near(edit best[Int(kind)], by_look, count)
+    }
+  }
+
+  best
+}
+
+inline fn distance<n>(a: [u8; n], b: [u8; n]) -> Int {
+  var sum: u32 = 0
+  for i in 0..n { sum = sum +% u32(max(a[i], b[i]) - min(a[i], b[i])) }
+  sum
+}
+
+inline fn keep_if_near(edit best: List<Match>, found: Match, count: Size) {
+  if best.size == count {
+    if best.last() is not some(worst) or worst.distance <= found.distance { return }
+    _ = best.pop()
+  }
+
+  best.insert(best.partition_point(kept => kept.distance <= found.distance), found)
+}
+
+fn take_turns(best: [List<Match>], count: Size) -> List<Size> {
+  var parents = Set<Size>(), used = List.filled(best.size, 0)
+  loop {
+    before = parents.size
+    for kind in turns {
+      edit next = used[Int(kind)]
+      while parents.size < count and best[Int(kind)].get(next) is some(found) {
+        next += 1
+        if parents.add(found.picture) { break }
+      }
+    }
+
+    if parents.size == before { return parents.keys() }
+  }
+}
