@@ -1,6 +1,6 @@
 // Picks the links that are worth measuring. It goes by how pictures look, so names don't matter.
 import parallel
-import ./picture { Plane, Picture, alpha, blue, green, red, sample }
+import ./picture { Icon, Pixel, Plane, alpha, blue, green, red, sample }
 import ./scale
 
 const thumbnail_side = 8
@@ -32,9 +32,9 @@ const turns: [Kind; 8] = [
 data Match { distance: Int, picture: Size }
 
 // Returns `count` possible parents for each picture, or all the others if there aren't that many.
-pub fn parents_to_try(pictures: [Picture], count: Size) -> List<List<Size>> {
-  likenesses = parallel.map(pictures, picture => likeness_of(picture.plane))
-  parallel.filled_by(pictures.size, child => take_turns(nearest(likenesses, child, count), count))
+pub fn parents_to_try(icons: [Icon], count: Size) -> List<List<Size>> {
+  likenesses = parallel.map(icons, icon => likeness_of(icon.picture.plane))
+  parallel.filled_by(icons.size, child => take_turns(nearest(likenesses, child, count), count))
 }
 
 fn likeness_of(plane: Plane) -> Likeness {
@@ -66,7 +66,7 @@ fn likeness_of(plane: Plane) -> Likeness {
 }
 
 // How much two pixels differ in color, as far as both of them show.
-fn contrast(a: picture.Pixel, b: picture.Pixel) -> Int {
+fn contrast(a: Pixel, b: Pixel) -> Int {
   difference =
     [red, green, blue].sum(channel => (Int(sample(a, channel)) - sample(b, channel)).abs())
   difference * min(sample(a, alpha), sample(b, alpha))

@@ -1,11 +1,12 @@
-import ./samples { Sketch, Theme, icon }
+import ./picture { Picture }
+import ./samples { Sketch, Theme, icon, named }
 
 test "each picture gets as many other pictures as were asked for" (
   sketches: List<Sketch>,
   asked: u8,
 ) {
   count = Size(asked % 12)
-  for child, parents in parents_to_try(sketches.map(sketch => sketch.picture()), count) {
+  for child, parents in parents_to_try(named(sketches.map(sketch => sketch.picture())), count) {
     expect parents.size == min(count, sketches.size - 1) and Set.of(parents).size == parents.size
     expect parents.all(parent => parent < sketches.size and parent != child)
   }
@@ -22,7 +23,7 @@ test "among other icons, an icon's own sizes and themes come first" {
     }
   }
 
-  for child, parents in parents_to_try(pictures, 5) {
+  for child, parents in parents_to_try(named(pictures), 5) {
     own = parents.filter(parent => designs[parent] == designs[child])
     side = pictures[child].plane.width
     expect own.any(parent => pictures[parent].plane.width == side)

@@ -22,6 +22,9 @@ pub data Plane { width: Side, height: Side, pixels: List<Pixel> }
 pub data Picture { plane: Plane, low_bytes: List<Pixel>? = none }
   where if low_bytes is some(low) { low.size == plane.pixels.size }
 
+// A picture, and its file's path below the folder that's packed.
+pub data Icon { name: Text, picture: Picture }
+
 // All that a decoder has to be told about a picture. A deep one has 16 bits to a channel.
 pub data Shape { width: Side, height: Side, is_deep: Bool }
 

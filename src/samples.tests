@@ -1,6 +1,6 @@
 // Pictures for the tests of several modules.
 import random
-import ./picture { Picture, Pixel, Plane, Side, rgba }
+import ./picture { Icon, Picture, Pixel, Plane, Side, rgba }
 
 pub type SmallSide = Int where 1 <= it <= 9
 
@@ -44,4 +44,8 @@ pub fn icon(side: Side, theme: Theme = :light, design: Int = 0) -> Picture {
   })
 
   Picture { plane }
+}
+
+pub fn named(pictures: [Picture]) -> List<Icon> {
+  List.filled_by(pictures.size, at => Icon { name: "{at.zero_pad(4)}.png", picture: pictures[at] })
 }

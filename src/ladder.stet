@@ -1,0 +1,129 @@
+// Packs icons into a resource, and gets them back.
+import crc
+import parallel
+import ./candidates
+import ./codec
+import ./picture { Icon, Picture }
+import ./resource { Entry, Resource }
+import ./tree { Link }
+
+// `saved` is how many more bytes the file would take if every icon were stored alone.
+pub data Packed { file: List<u8>, saved: Size }
+
+// This icon didn't decode to the pixels that were packed.
+pub data Damaged { name: Text }
+
+// One way to store an icon, which is measured by coding it that way.
+data Trial { parent: Size?, body: List<u8> }
+
+// Tries each icon alone and from `link_count` others. The icons have to be in order of name.
+pub fn pack(icons: [Icon], link_count: Size) -> Packed {
+  trials = measure(icons, link_count)
+  links = trials.map(own => own.map(trial => trial.link()))
+  choices = tree.cheapest(links).choices
+  var entries = List<Entry>(), saved: Size = 0
+  for at, icon in icons {
+    trial = trials[at][choices[at]]
+    entries.push(Entry {
+      name: icon.name,
+      shape: icon.picture.shape(),
+      parent: trial.parent,
+      checksum: checksum(icon.picture),
+      body: trial.body,
+    })
+
+    saved += links[at][0].cost - links[at][choices[at]].cost
+  }
+
+  file = resource.write(entries)
+  if not restores(file, icons) { panic("the resource doesn't decode to the icons") }
+  Packed { file, saved }
+}
+
+fn Trial.link(self) -> Link {
+  Link { parent: @parent, cost: resource.cost(@parent, @body.size) }
+}
+
+// Returns each icon's trials, of which the first stores it alone.
+fn measure(icons: [Icon], link_count: Size) -> List<List<Trial>> {
+  var pairs = List<(Size, Size?)>()
+  for child, parents in candidates.parents_to_try(icons, link_count) {
+    pairs.push((child, none))
+    for parent in parents { pairs.push((child, parent)) }
+  }
+
+  bodies = parallel.map(pairs, ((child, parent)) => {
+    position = parent else return codec.encode(icons[child].picture, none)
+    codec.encode(icons[child].picture, icons[position].picture)
+  })
+
+  var trials = List.filled(icons.size, List<Trial>())
+  for at, body in take bodies {
+    (child, parent) = pairs[at]
+    trials[child].push(Trial { parent, body })
+  }
+
+  trials
+}
+
+fn restores(file: [u8], icons: [Icon]) -> Bool {
+  unpacked = unpack(resource.read(file)) catch _ { return false }
+  unpacked == icons
+}
+
+// Decodes all the icons, a generation at a time.
+pub fn unpack(packed: Resource) -> List<Icon> fails Damaged {
+  entries = packed.entries
+  var pictures = List<Picture?>.filled(entries.size, none)
+  by_depth = List.filled_by(entries.size, at => at).sorted_by(at => packed.depths[at])
+  for generation in by_depth.chunks_by(at => packed.depths[at]) {
+    decoded = parallel.map(generation, at => {
+      position = entries[at].parent else return decode(entries[at], none)
+      decode(entries[at], pictures[position] else panic("a parent is in an earlier generation"))
+    })
+
+    for index, picture in take decoded { pictures[generation[index]] = picture }
+  }
+
+  var icons = List<Icon>()
+  for at, picture in take pictures {
+    icons.push(Icon {
+      name: entries[at].name,
+      picture: picture else panic("each is in a generation"),
+    })
+  }
+
+  icons
+}
+
+// Decodes one icon, and no others but its ancestors. Returns none if there's no such name.
+pub fn extract(packed: Resource, name: Str) -> Picture? fails Damaged {
+  var line: List<Size> = [try packed.entries.find_where(entry => entry.name == name)]
+  while packed.entries[line[line.size - 1]].parent is some(parent) { line.push(parent) }
+  var picture: Picture? = none
+  for at in reverse line { picture = decode(packed.entries[at], picture) }
+  picture
+}
+
+fn decode(entry: Entry, parent: read Picture?) -> Picture fails Damaged {
+  claim if succeeds { checksum(result) == entry.checksum }
+
+  picture = codec.decode(entry.body, entry.shape, parent)
+  if checksum(picture) != entry.checksum { fail Damaged { name: entry.name } }
+  picture
+}
+
+fn checksum(picture: Picture) -> u32 {
+  of_plane = add_pixels(0, picture.plane.pixels)
+  if picture.low_bytes is some(low) { add_pixels(of_plane, low) } else { of_plane }
+}
+
+fn add_pixels(start: u32, pixels: [u32]) -> u32 {
+  var sum = start, bytes = [u8(0); 4096]
+  for run in pixels.chunks(1024) {
+    for i, pixel in run { bytes.store_le32(4 * i, pixel) }
+    sum = crc.crc32(sum, bytes[..4 * run.size])
+  }
+
+  sum
+}

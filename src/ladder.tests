@@ -1,0 +1,77 @@
+import ./samples { Sketch, icon, named }
+
+type Sketches = List<Sketch> where it.size <= 5
+
+fn family() -> List<Icon> {
+  named([icon(12), icon(12, :dark), icon(24), icon(24, :dark), icon(12, :light, 3)])
+}
+
+test "every icon comes back, with the others or by itself" (sketches: Sketches, link_count: u8) {
+  icons = named(sketches.map(sketch => sketch.picture()))
+  packed = resource.read(pack(icons, link_count % 5).file)
+  expect unpack(packed) == icons
+  for wanted in icons { expect extract(packed, wanted.name) == wanted.picture }
+  expect extract(packed, "other.png") is none
+}
+
+test "no icon takes more of the file than it does alone" {
+  (linked, alone) = (pack(family(), 4), pack(family(), 0))
+  expect linked.saved > 0 and linked.file.size + linked.saved == alone.file.size
+  alone_entries = resource.read(alone.file).entries
+  for at, entry in resource.read(linked.file).entries {
+    expect alone_entries[at].parent is none and entry.body.size <= alone_entries[at].body.size
+  }
+}
+
+// This tries all 4^4 ways to give the icons parents, and writes each one that's a tree.
+test "no other tree gives a smaller file" {
+  icons = family()[..4]
+  trials = measure(icons, 3)
+  entries = resource.read(pack(icons, 3).file).entries
+  var sizes = List<Size>()
+  for number in 0..256 {
+    file = resource.write(List.filled_by(4, at => {
+      trial = trials[at][(number >> (2 * at)) % 4]
+      Entry { ..entries[at], parent: trial.parent, body: trial.body }
+    }))
+
+    _ = resource.read(file) catch :bad_parents { continue }
+    sizes.push(file.size)
+  }
+
+  expect sizes.size == 125 and sizes.min() == resource.write(entries).size
+}
+
+fn failure_of<T>(work: fn() -> T fails Damaged) -> Damaged? {
+  _ = work() catch damaged { return damaged }
+  none
+}
+
+test "damage to an icon reaches just that icon and its descendants" {
+  icons = family()
+  entries = resource.read(pack(icons, 4).file).entries
+  for broken in 0..entries.size {
+    var changed = copy entries
+    changed[broken].body = [0x55; 9]
+    packed = resource.read(resource.write(changed))
+    damaged = Damaged { name: icons[broken].name }
+    expect failure_of(() => unpack(packed)) == damaged
+    for at, wanted in icons {
+      var ancestor = at
+      while ancestor != broken and entries[ancestor].parent is some(parent) { ancestor = parent }
+      if ancestor == broken {
+        expect failure_of(() => extract(packed, wanted.name)) == damaged
+      } else {
+        expect extract(packed, wanted.name) == wanted.picture
+      }
+    }
+  }
+}
+
+test "a changed byte never gives a wrong picture" (position: u16, flip: u8) {
+  icons = named([icon(5), icon(5, :dark)])
+  var file = pack(icons, 1).file
+  file[position % file.size] ^= flip
+  unpacked = unpack(resource.read(file)) catch _ { return }
+  expect unpacked == icons
+}
