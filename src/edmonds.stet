@@ -1,11 +1,12 @@
 // Finds a cheapest tree by the method of Chu, Liu and Edmonds, with Tarjan's heaps.
 //
 // Each picture starts as a group of its own. A group takes the cheapest link that enters it, and
-// that price is taken off all its other links. If those links close a cycle, the groups on it merge,
-// and the new group needs a link in its turn.
+// that price is taken off all its other links. If those links close a cycle, the groups on it
+// merge, and the new group needs a link in its turn.
 import ./tree { Link }
 
-// Groups nest, and `outer` is the later one that this was merged into. `member` is any picture in it.
+// Groups nest, and `outer` is the later one that this was merged into. `member` is any picture in
+// it.
 pub data Group { member: Size, outer: Size? = none, price: Size = 0 }
 
 // The first groups are the pictures themselves, in order.
@@ -27,13 +28,18 @@ data Node {
 data Search { groups: List<Group>, nodes: List<Node> }
 
 // A tie goes to the earlier choice, so a picture is left alone if a link saves nothing.
-fn is_before(a: Offer, b: Offer) -> Bool { (a.key, a.choice, a.picture) < (b.key, b.choice, b.picture) }
+fn is_before(a: Offer, b: Offer) -> Bool {
+  (a.key, a.choice, a.picture) < (b.key, b.choice, b.picture)
+}
 
 pub fn solve(links: [List<Link>]) -> Solution {
   var search = Search { groups: [], nodes: [] }
   for picture, own in links {
     var offers = Heap<Offer>()
-    for choice, link in own { offers.push(Offer { key: link.cost, picture, choice }, is_before) }
+    for choice, link in own {
+      offers.push(Offer { key: link.cost, picture, choice }, is_before)
+    }
+
     search.groups.push(Group { member: picture })
     search.nodes.push(Node { offers, shortcut: picture })
   }

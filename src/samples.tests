@@ -5,7 +5,13 @@ import ./picture { Icon, Picture, Pixel, Plane, Side, rgba }
 pub type SmallSide = Int where 1 <= it <= 9
 
 // A small picture to generate. Its colors repeat, as they do in an icon, but form no shapes.
-pub data Sketch { width: SmallSide, height: SmallSide, colors: List<Pixel>, seed: u8, is_deep: Bool }
+pub data Sketch {
+  width: SmallSide,
+  height: SmallSide,
+  colors: List<Pixel>,
+  seed: u8,
+  is_deep: Bool,
+}
 
 pub fn Sketch.picture(self) -> Picture {
   var rng = random.new(@seed)
@@ -21,7 +27,11 @@ pub fn noise(width: Side, height: Side, seed: u8) -> Plane {
   Plane.filled_by(width, height, (_, _) => u32(rng.below(1 << 32)))
 }
 
-pub table Theme { light; dark; disabled }
+pub table Theme {
+  light
+  dark
+  disabled
+}
 
 // A shaded disc with a bar across it and smooth edges. Each `design` has the bar somewhere else.
 pub fn icon(side: Side, theme: Theme = :light, design: Int = 0) -> Picture {
@@ -39,7 +49,8 @@ pub fn icon(side: Side, theme: Theme = :light, design: Int = 0) -> Picture {
     match theme {
       :light => rgba(bar + 20, bar / 2 + shade + 90, 230 - bar, opacity)
       :dark => rgba(235 - bar, 170 - shade - bar / 2, bar / 4 + 30, opacity)
-      :disabled => rgba(bar / 4 + shade + 99, bar / 4 + shade + 99, bar / 4 + shade + 99, opacity / 2)
+      :disabled =>
+        rgba(bar / 4 + shade + 99, bar / 4 + shade + 99, bar / 4 + shade + 99, opacity / 2)
     }
   })
 
