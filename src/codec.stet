@@ -3,8 +3,8 @@
 // The models start afresh for each picture. So a body depends only on its picture and its parent's
 // pixels, and a link costs the same whichever other links are chosen.
 import ./canvas { Canvas }
-import ./forecast { Forecaster }
-import ./picture { Picture, Pixel, Plane, Shape, sample }
+import ./model { Model }
+import ./picture { Picture, Plane, Shape }
 import ./range_coder { Coder, Decoder, Encoder }
 import ./scale
 
@@ -57,18 +57,10 @@ fn low_guide_for(high: Plane, parent: read Picture?) -> Canvas {
 
 // An encoder writes the canvas's pixels, and a decoder replaces them with those that it reads.
 fn code_plane<C: Coder>(edit coder: C, edit canvas: Canvas, guide: Canvas) {
-  var forecasters = List.filled_by(4, channel => Forecaster(channel, canvas.width))
+  var model = Model(canvas.width, canvas.height)
   for y in 0..canvas.height {
     for x in 0..canvas.width {
-      view = canvas.view(guide, x, y)
-      actual = canvas.pixel(x, y)
-      var pixel: Pixel = 0
-      for channel in 0..4 {
-        value = forecasters[channel].code(edit coder, sample(actual, channel), view)
-        pixel |= u32(value) << (8 * channel)
-      }
-
-      canvas.set(x, y, pixel)
+      canvas.set(x, y, model.code(edit coder, canvas.pixel(x, y), canvas.view(guide, x, y)))
     }
   }
 }

@@ -36,3 +36,15 @@ test "any bytes decode to a picture of the right shape" (
 test "a larger size makes an icon cheaper" {
   expect encode(icon(16), icon(64)).size < encode(icon(16), none).size * 3 / 4
 }
+
+test "a theme pays for each new color once, however the colors are scattered" {
+  places = samples.noise(32, 32, 1).pixels.map(number => number % 6)
+  light = with_palette(places, 2)
+  dark = with_palette(places, 3)
+  expect encode(dark, none).size > 330 and encode(dark, light).size < 70
+}
+
+fn with_palette(places: [u32], seed: u8) -> Picture {
+  palette = samples.noise(6, 1, seed).pixels
+  Picture { plane: Plane.filled_by(32, 32, (x, y) => palette[places[32 * y + x]]) }
+}

@@ -4,7 +4,7 @@
 // and one that crosses it has large ones, so each is trusted by how it did at the nearest pixels.
 import ./canvas { View }
 import ./mixer { Forecasts, Mixer, Row, lanes, total }
-import ./picture { Channel, Side, sample }
+import ./picture { Channel, Pixel, Side, sample }
 import ./range_coder { Coder }
 
 // The errors that the forecasts last made in a column, and the row where they made them.
@@ -21,8 +21,13 @@ pub fn Forecaster.new(channel: Channel, width: Side) -> Forecaster {
   Forecaster { channel, traces: List.filled(width + 2, Trace {}) }
 }
 
-// Codes `actual` and returns it. A decoder ignores `actual`, and returns the value that it reads.
-pub simd fn Forecaster.code<C: Coder>(edit self, edit coder: C, actual: u8, view: View) -> u8 {
+// Codes this channel of `actual`, which a decoder ignores. Returns a pixel with just that channel.
+pub simd fn Forecaster.code<C: Coder>(
+  edit self,
+  edit coder: C,
+  actual: Pixel,
+  view: View,
+) -> Pixel {
   channel = @channel
   left = F32(sample(view.own.left, channel))
   above = F32(sample(view.own.above, channel))
@@ -44,13 +49,19 @@ pub simd fn Forecaster.code<C: Coder>(edit self, edit coder: C, actual: u8, view
   for k in 0..lanes { shares[k] = trust[k] * values[k] }
   likeliest = u8((total(shares) / total(trust) + 0.5).to_int_clamped(0, 255))
   first_step = (1.0 / total(trust)).sqrt().to_int_clamped(1, 32)
-  value = @mixer.code(edit coder, actual, Forecasts { values, spreads }, likeliest, first_step)
+  value = @mixer.code(
+    edit coder,
+    sample(actual, channel),
+    Forecasts { values, spreads },
+    likeliest,
+    first_step,
+  )
 
   var errors = [F32(0); lanes]
   for k in 0..lanes { errors[k] = (values[k] - F32(value)).abs() }
   for k in 0..lanes { @usual_errors[k] += (errors[k] - @usual_errors[k]) * 0.1 }
   @traces[view.x + 1] = Trace { errors, y: view.y }
-  value
+  u32(value) << (8 * channel)
 }
 
 inline fn Forecaster.expected_errors(self, x: Size, y: Size) -> Row {
