@@ -48,3 +48,14 @@ fn with_palette(places: [u32], seed: u8) -> Picture {
   palette = samples.noise(6, 1, seed).pixels
   Picture { plane: Plane.filled_by(32, 32, (x, y) => palette[places[32 * y + x]]) }
 }
+
+test "a gray form costs little, even where no color repeats" {
+  colorful = Picture { plane: samples.noise(32, 32, 1) }
+  var gray = copy colorful
+  for edit pixel in gray.plane.pixels {
+    level = u8((3 * (pixel % 256) + 6 * ((pixel >> 8) % 256) + (pixel >> 16) % 256) / 10)
+    pixel = rgba(level, level, level, u8(pixel >> 25))
+  }
+
+  expect encode(gray, colorful).size < encode(gray, none).size / 3
+}

@@ -1,69 +1,113 @@
 // Codes one channel of a pixel, from its neighbors and from the guide.
 //
-// Several simple rules each forecast the value. One that follows an edge has small errors along it,
-// and one that crosses it has large ones, so each is trusted by how it did at the nearest pixels.
+// Several rules each forecast the value. One that follows an edge has small errors along it, and
+// one that crosses it has large ones, so each is trusted by how it did at the nearest pixels.
 import ./canvas { View }
+import ./clues { Earlier, rule_count }
 import ./mixer { Forecasts, Mixer, Row, lanes, total }
-import ./picture { Channel, Pixel, Side, sample }
+import ./picture { Channel, Pixel, Side, alpha, green, sample }
 import ./range_coder { Coder }
+import ./regression { Regression }
+
+// The forecasts are the fixed rules, and then these two.
+const remembered = rule_count
+const fitted = rule_count + 1
 
 // The errors that the forecasts last made in a column, and the row where they made them.
 data Trace { errors: Row = [0.0; lanes], y: Int = -100 }
 
+// What one channel's forecaster passes to the next. `surprises` says how much larger each
+// forecast's error was than expected, since an edge shows in all the colors at once.
+pub data Progress { earlier: Earlier, surprises: Row = [1.0; lanes] }
+
+const first_weights: Row = [0.1, 0.1, 0.1, 0.1, 0.1, 0.1, 0.1, 0.4]
+const memory_bits = 10
+
 pub type Forecaster {
   channel: Channel,
-  mixer: Mixer = Mixer([0.15; lanes]),
+
+  // Smooth areas, soft edges and hard edges each have a mixer.
+  mixers: [Mixer; 3] = [Mixer(first_weights); 3],
+  regression: Regression = Regression(),
   usual_errors: Row = [16.0; lanes],
   traces: List<Trace>,  // Column x is at x + 1, with a spare at each end.
+
+  // The value that last went with the pixel's earlier colors, or failing those, with the guide.
+  memory: [u8; 1 << memory_bits] = [0; 1 << memory_bits],
 }
 
 pub fn Forecaster.new(channel: Channel, width: Side) -> Forecaster {
   Forecaster { channel, traces: List.filled(width + 2, Trace {}) }
 }
 
-// Codes this channel of `actual`, which a decoder ignores. Returns a pixel with just that channel.
+// Codes this channel of `actual`, which a decoder ignores, and adds it to `progress`.
 pub simd fn Forecaster.code<C: Coder>(
   edit self,
   edit coder: C,
   actual: Pixel,
   view: View,
-) -> Pixel {
+  edit progress: Progress,
+) {
   channel = @channel
-  left = F32(sample(view.own.left, channel))
-  above = F32(sample(view.own.above, channel))
-  guide = F32(sample(view.guide_here, channel))
-  values: Row = [
-    left,
-    above,
-    F32(sample(view.own.above_right, channel)),
-    left + above - F32(sample(view.own.above_left, channel)),
-    guide,
-    guide + left - F32(sample(view.guide.left, channel)),
-    guide + above - F32(sample(view.guide.above, channel)),
-    (left + above) * 0.5,
-  ]
+  reading = clues.read(view, channel, progress.earlier)
+  estimate = reading.base + @regression.predict(reading.clues)
+  slot = memory_slot(channel, view.guide_here, progress.earlier.known)
+  var values = [F32(0); lanes]
+  for k in 0..rule_count { values[k] = reading.rules[k] }
+  values[remembered] = F32(@memory[slot])
+  values[fitted] = estimate.clamp(0.0, 255.0)
 
-  spreads = @expected_errors(view.x, view.y)
-  var trust = [F32(0); lanes], shares = [F32(0); lanes]
-  for k in 0..lanes { trust[k] = 1.0 / (spreads[k] * spreads[k]) }
-  for k in 0..lanes { shares[k] = trust[k] * values[k] }
-  likeliest = u8((total(shares) / total(trust) + 0.5).to_int_clamped(0, 255))
-  first_step = (1.0 / total(trust)).sqrt().to_int_clamped(1, 32)
-  value = @mixer.code(
+  expected = @expected_errors(view.x, view.y)
+  var spreads = [F32(0); lanes]
+  for k in 0..lanes { spreads[k] = expected[k] * progress.surprises[k] * 0.8 + 0.1 }
+  spread = spreads[fitted]
+  value = @mixers[Int(spread > 1.5) + Int(spread > 8.0)].code(
     edit coder,
     sample(actual, channel),
     Forecasts { values, spreads },
-    likeliest,
-    first_step,
+    likeliest(values, spreads),
+    (spread * 0.5).to_int_clamped(1, 32),
   )
 
   var errors = [F32(0); lanes]
   for k in 0..lanes { errors[k] = (values[k] - F32(value)).abs() }
   for k in 0..lanes { @usual_errors[k] += (errors[k] - @usual_errors[k]) * 0.1 }
   @traces[view.x + 1] = Trace { errors, y: view.y }
-  u32(value) << (8 * channel)
+  @memory[slot] = value
+
+  // Counting the miss itself as noise keeps one stray pixel from spoiling the formula.
+  miss = F32(value) - estimate
+  @regression.learn(reading.clues, miss, 0.5 + spread * spread * 0.5 + miss * miss * 0.5)
+
+  progress.earlier.known |= u32(value) << (8 * channel)
+  progress.earlier.steps[channel] = F32(value) - reading.base
+  progress.earlier.misses[channel] = miss
+  for k in 0..lanes {
+    progress.surprises[k] = ((errors[k] + 1.0) / (expected[k] + 1.0)).sqrt()
+  }
 }
 
+inline fn memory_slot(channel: Channel, guide: Pixel, known: Pixel) -> Int {
+  key = if channel == alpha {
+    guide >> 24
+  } else if channel == green {
+    guide <<% 8
+  } else {
+    known <<% 8
+  }
+
+  (key *% 0x9e37_79b1) >> (32 - memory_bits)
+}
+
+// An average in which the surest forecasts count for most.
+inline fn likeliest(values: Row, spreads: Row) -> u8 {
+  var trust = [F32(0); lanes], shares = [F32(0); lanes]
+  for k in 0..lanes { trust[k] = 1.0 / (spreads[k] * spreads[k] * spreads[k]) }
+  for k in 0..lanes { shares[k] = trust[k] * values[k] }
+  u8((total(shares) / total(trust) + 0.5).to_int_clamped(0, 255))
+}
+
+// Averages the errors in the three nearest columns, with the closest counting for most.
 inline fn Forecaster.expected_errors(self, x: Size, y: Size) -> Row {
   var sums = [F32(0); lanes], total_weight: F32 = 0.3
   for k in 0..lanes { sums[k] = @usual_errors[k] * total_weight }
@@ -75,6 +119,6 @@ inline fn Forecaster.expected_errors(self, x: Size, y: Size) -> Row {
     total_weight += weight
   }
 
-  for k in 0..lanes { sums[k] = sums[k] / total_weight + 0.1 }
+  for k in 0..lanes { sums[k] = sums[k] / total_weight }
   sums
 }

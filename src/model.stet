@@ -1,6 +1,7 @@
 // Codes one pixel, by the cheapest means that gets it right.
 import ./canvas { View }
-import ./forecast { Forecaster }
+import ./clues { Earlier }
+import ./forecast { Forecaster, Progress }
 import ./picture { Pixel, Side, alpha, blue, green, red, sample }
 import ./range_coder { Coder }
 import ./recall { Recall }
@@ -18,16 +19,22 @@ pub fn Model.new(width: Side, height: Side) -> Model {
 // Codes `actual` and returns it. A decoder ignores `actual`, and returns the pixel that it reads.
 pub fn Model.code<C: Coder>(edit self, edit coder: C, actual: Pixel, view: View) -> Pixel {
   shown = @alphas.code(edit coder, actual, view, 0, (edit same) => {
-    @forecasters[alpha].code(edit same, actual, view)
+    var progress = Progress { earlier: Earlier {} }
+    @forecasters[alpha].code(edit same, actual, view, edit progress)
+    progress.earlier.known
   })
 
-  color = @colors.code(edit coder, actual, view, sample(shown, alpha), (edit same) => {
-    var known: Pixel = 0
+  opacity = sample(shown, alpha)
+  color = @colors.code(edit coder, actual, view, opacity, (edit same) => {
+    var progress = Progress { earlier: Earlier { known: shown } }
+    progress.earlier.steps[alpha] =
+      F32(opacity) - F32(Int(sample(view.own.left, alpha)) + sample(view.own.above, alpha)) * 0.5
+    filled = clues.without_holes(view)
     for channel in [green, red, blue] {
-      known |= @forecasters[channel].code(edit same, actual, view)
+      @forecasters[channel].code(edit same, actual, filled, edit progress)
     }
 
-    known
+    progress.earlier.known ^ shown
   })
 
   shown | color
