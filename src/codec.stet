@@ -3,9 +3,10 @@
 // The models start afresh for each picture. So a body depends only on its picture and its parent's
 // pixels, and a link costs the same whichever other links are chosen.
 import ./canvas { Canvas }
+import ./flat { Flats }
 import ./model { Model }
 import ./picture { Picture, Plane, Shape }
-import ./range_coder { Coder, Decoder, Encoder }
+import ./range_coder { Coder, Decoder, Encoder, certain }
 import ./scale
 
 // A body is padded to this, so that a few bytes can't ask a decoder for gigabytes.
@@ -57,10 +58,20 @@ fn low_guide_for(high: Plane, parent: read Picture?) -> Canvas {
 
 // An encoder writes the canvas's pixels, and a decoder replaces them with those that it reads.
 fn code_plane<C: Coder>(edit coder: C, edit canvas: Canvas, guide: Canvas) {
-  var model = Model(canvas.width, canvas.height)
+  // A plane that's just its guide takes this one bit, which is coded as no bytes.
+  if coder.code(canvas == guide, certain / 16) {
+    canvas = guide
+    return
+  }
+
+  var model = Model(canvas.width, canvas.height), flats = Flats()
   for y in 0..canvas.height {
     for x in 0..canvas.width {
-      canvas.set(x, y, model.code(edit coder, canvas.pixel(x, y), canvas.view(guide, x, y)))
+      pixel = flats.code(edit coder, canvas, guide, x, y) else {
+        model.code(edit coder, canvas.pixel(x, y), canvas.view(guide, x, y))
+      }
+
+      canvas.set(x, y, pixel)
     }
   }
 }

@@ -59,3 +59,22 @@ test "a gray form costs little, even where no color repeats" {
 
   expect encode(gray, colorful).size < encode(gray, none).size / 3
 }
+
+test "a copy, or an enlargement by a whole factor, has an empty body" (sketch: Sketch) {
+  original = sketch.picture()
+  expect encode(original, original).is_empty() and reads_back(original, original)
+
+  enlarged = Picture { plane: scale.resized(original.plane, 2 * sketch.width, 2 * sketch.height) }
+  expect encode(enlarged, original).is_empty() and reads_back(enlarged, original)
+}
+
+test "one changed pixel costs a few bytes" {
+  var touched_up = icon(32)
+  touched_up.plane.pixels[500] ^= 0x0020_4000
+  expect encode(touched_up, icon(32)).size < encode(touched_up, none).size / 10
+}
+
+test "a large flat picture is padded, and reads back" {
+  flat = Picture { plane: Plane.filled_by(256, 128, (_, _) => 0) }
+  expect encode(flat, none) == [0, 0] and reads_back(flat, none)
+}
