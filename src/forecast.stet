@@ -20,16 +20,19 @@ data Trace { errors: Row = [0.0; lanes], y: Int = -100 }
 // forecast's error was than expected, since an edge shows in all the colors at once.
 pub data Progress { earlier: Earlier, surprises: Row = [1.0; lanes] }
 
-const first_weights: Row = [0.1, 0.1, 0.1, 0.1, 0.1, 0.1, 0.1, 0.4]
+// The fractions in this file, and in the other models, were tuned on real icons. They decide how
+// small a body is, but any values would decode exactly.
+const edge_spread: F32 = 2.3
+const first_weights: Row = [0.02, 0.02, 0.06, 0.18, 0.1, 0.02, 0.02, 0.32]
 const memory_bits = 10
 
 pub type Forecaster {
   channel: Channel,
 
-  // Smooth areas, soft edges and hard edges each have a mixer.
-  mixers: [Mixer; 3] = [Mixer(first_weights); 3],
+  // Smooth areas and edges each have a mixer.
+  mixers: [Mixer; 2] = [Mixer(first_weights); 2],
   regression: Regression = Regression(),
-  usual_errors: Row = [16.0; lanes],
+  usual_errors: Row = [7.0; lanes],
   traces: List<Trace>,  // Column x is at x + 1, with a spare at each end.
 
   // The value that last went with the pixel's earlier colors, or failing those, with the guide.
@@ -59,25 +62,28 @@ pub simd fn Forecaster.code<C: Coder>(
 
   expected = @expected_errors(view.x, view.y)
   var spreads = [F32(0); lanes]
-  for k in 0..lanes { spreads[k] = expected[k] * progress.surprises[k] * 0.8 + 0.1 }
+  for k in 0..lanes {
+    spreads[k] = expected[k] * progress.surprises[k] * 0.53 + 0.1
+  }
+
   spread = spreads[fitted]
-  value = @mixers[Int(spread > 1.5) + Int(spread > 8.0)].code(
+  value = @mixers[Int(spread > edge_spread)].code(
     edit coder,
     sample(actual, channel),
     Forecasts { values, spreads },
     likeliest(values, spreads),
-    (spread * 0.5).to_int_clamped(1, 32),
+    (spread * 8.0).to_int_clamped(1, 32),
   )
 
   var errors = [F32(0); lanes]
   for k in 0..lanes { errors[k] = (values[k] - F32(value)).abs() }
-  for k in 0..lanes { @usual_errors[k] += (errors[k] - @usual_errors[k]) * 0.1 }
+  for k in 0..lanes { @usual_errors[k] += (errors[k] - @usual_errors[k]) * 0.5 }
   @traces[view.x + 1] = Trace { errors, y: view.y }
   @memory[slot] = value
 
   // Counting the miss itself as noise keeps one stray pixel from spoiling the formula.
   miss = F32(value) - estimate
-  @regression.learn(reading.clues, miss, 0.5 + spread * spread * 0.5 + miss * miss * 0.5)
+  @regression.learn(reading.clues, miss, 13.0 + spread * spread * 1.1 + miss * miss * 0.15)
 
   progress.earlier.known |= u32(value) << (8 * channel)
   progress.earlier.steps[channel] = F32(value) - reading.base

@@ -9,10 +9,10 @@ import ./range_coder { Coder }
 const aspect_size = 256
 
 // A weight moves less as it gathers evidence, but never stops.
-data Weight { log_odds: F32 = 0.0, evidence: F32 = 1.0 }
+data Weight { log_odds: F32 = 0.0, evidence: F32 = 0.67 }
 
 const learning_rate: F32 = 0.6
-const max_evidence: F32 = 12.0
+const max_evidence: F32 = 2.4
 
 pub type Judge<n> { weights: [[Weight; aspect_size]; n] }
 

@@ -23,14 +23,15 @@ table Question {
   is_in_half
 }
 
-pub type Mixer { weights: [Row; 4], biases: [F32; 4] = [0.0; 4] }
+pub type Mixer { weights: [Row; 4], biases: [F32; 4] = first_biases }
 
+const first_biases: [F32; 4] = [1.2, 0.0, 1.6, 0.4]
 const learning_rate: F32 = 0.004
-const bias_rate: F32 = 0.03
+const bias_rate: F32 = 0.068
 
 // Every value gets this much more than its curve gives it, so that a forecast which has missed has
 // no opinion on the questions that follow.
-const least_mass: F32 = 0.0002
+const least_mass: F32 = 0.000026
 
 pub fn Mixer.new(weights: Row) -> Mixer { Mixer { weights: [weights; 4] } }
 

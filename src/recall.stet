@@ -14,14 +14,15 @@ pub table Part | mask: Pixel {
 }
 
 // Where a guess comes from, in the order that they're tried. The first three are remembered.
-table Source {
-  substitution  // what this value in the guide became
-  pattern       // what followed these neighbors
-  companion     // the color that went with this alpha, or the alpha with this pixel of the guide
-  guide
-  left
-  above
-  above_right
+// A source adds its `hunch` to the log odds of its guess.
+table Source   | hunch: F32 {
+  substitution | 2.4  // what this value in the guide became
+  pattern      | 0.4  // what followed these neighbors
+  companion    | 1.0  // the color that went with this alpha, or the alpha with this guide pixel
+  guide        | 2.4
+  left         | 0.6
+  above        | 0.2
+  above_right  | 1.0
 }
 
 const source_count = 7
@@ -31,6 +32,10 @@ const memory_count = 3
 type Sources = u8
 
 inline fn has(sources: Sources, source: Source) -> Bool { (sources >> Int(source)) & 1 == 1 }
+
+const source_hunches: List<F32> = List.filled_by(1 << source_count, sources => {
+  Source.all.filter(source => has(u8(sources), source)).sum(source => source.hunch)
+})
 
 // `streak` counts the times in a row that the key has gone with this value, and is 0 if it's
 // unused.
@@ -128,7 +133,16 @@ pub inline fn Recall.code<C: Coder>(
       ]),
     ]
 
-    hunch = F32(backers.count_ones()) * 1.2 - 3.0
+    // This is what's true of icons in general, so the judge only has to learn how this one differs.
+    hunch = source_hunches[backers]
+      + F32(proven_at_left.count_ones() + proven_above.count_ones()) * 0.1
+      + F32(streaks[first]) * 0.3
+      + F32(Int(guess == left and above == above_left)) * 0.8
+      + F32(Int(guess == above and left == above_left)) * 0.4
+      + F32(Int(has(proven_at_left & proven_above, :substitution))) * 0.9
+      + F32(Int(@part is :alpha and (shown == 0 or shown == 255))) * 0.5
+      + F32(misses) * 0.1
+      - 4.0
     if @judge.code(edit coder, actual & mask == guess, aspects, hunch) { found = guess }
     misses += 1
   }

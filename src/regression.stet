@@ -13,7 +13,7 @@ pub type Clues = [F32; clue_count]
 // `doubt` is the covariance of the weights: how unsure it is of each, and of their combinations.
 pub type Regression { weights: Clues, doubt: [Clues; clue_count] }
 
-const first_doubt: F32 = 0.05
+const first_doubt: F32 = 2.9
 
 // Doubt grows by this much at each sample, so that the formula can change across the picture.
 const drift: F32 = 0.00002
