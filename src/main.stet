@@ -4,6 +4,7 @@ import io
 import parallel
 import system
 import ./ladder
+import ./listing
 import ./picture { Icon }
 import ./png
 import ./resource { Resource }
@@ -13,6 +14,7 @@ type Command =
   | pack(folder: cli.File, resource: cli.File, Effort)  // pack the PNG files in and below FOLDER
   | unpack(resource: cli.File, folder: cli.File)        // write all the icons into FOLDER
   | get(resource: cli.File, name: Text, out: cli.File)  // write one icon to the PNG file OUT
+  | list(resource: cli.File)                            // show what each icon costs, and its parent
 
 data Effort {
   links: Size = 8,  // try predicting each picture from N others
@@ -49,6 +51,7 @@ fn run(command: Command) {
     :pack(folder, out, effort) => pack(folder, out, effort.links)
     :unpack(file, folder) => unpack(file, folder)
     :get(file, name, out) => get(file, name, out)
+    :list(file) => io.with_stdout(add => add(listing.text(open(file))))
   }
 }
 

@@ -50,6 +50,14 @@ test "icons come back from unpack and from get" with scenarios {
   })
 }
 
+test "list has a line for each icon" with scenarios {
+  with_resource(() => {
+    result = run_command("list r")
+    expect result.exit_code == 0 and result.stdout.lines().size == 4
+    expect ladder_of_icons().all(each_icon => result.stdout.contains(each_icon.name))
+  })
+}
+
 test "pack says what it skipped, and what it saved" with scenarios {
   with_icons(() => {
     write_file("in/index.theme", "")
