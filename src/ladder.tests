@@ -75,3 +75,12 @@ test "a changed byte never gives a wrong picture" (position: u16, flip: u8) {
   unpacked = unpack(resource.read(file)) catch _ { return }
   expect unpacked == icons
 }
+
+const version_1: [u8] = embed "../test/version_1.ladder"
+
+// Round trips would still pass if a model changed, but files that people have kept wouldn't decode.
+// If this fails, raise the version in resource.stet, and then replace the file.
+test "a file that version 1 wrote still decodes" {
+  deep = Picture { plane: icon(4).plane, low_bytes: icon(4, :dark).plane.pixels }
+  expect unpack(resource.read(version_1)) == named([icon(8), icon(8, :disabled), icon(16), deep])
+}
