@@ -1,5 +1,4 @@
 // Reads any still PNG file, and writes RGBA ones.
-import arrays
 import crc
 import cursor
 import gzip
@@ -216,7 +215,12 @@ inline fn Chunks.channels_at(self, row: [u8], column: Int) -> [Int; 4] {
 
       // The palette's entries are opaque from where the transparency chunk stops.
       opacity = @transparency.get(index) else 255
-      arrays.map([entry[0], entry[1], entry[2], opacity], byte => Int(byte) * 0x0101)
+      [
+        Int(entry[0]) * 0x0101,
+        Int(entry[1]) * 0x0101,
+        Int(entry[2]) * 0x0101,
+        Int(opacity) * 0x0101,
+      ]
     }
   }
 }
