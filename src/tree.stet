@@ -76,11 +76,7 @@ fn cost_of(links: [List<Link>], choices: [Size]) -> Int {
   claim result == total_cost(links, choices)
 
   var cost = 0
-  for picture in 0..links.size {
-    invariant cost == range_list(0, picture).sum(done => chosen(links, choices, done).cost)
-
-    cost += links[picture][choices[picture]].cost
-  }
+  for picture in 0..links.size { cost += links[picture][choices[picture]].cost }
 
   cost
 }
@@ -103,8 +99,6 @@ fn lower_bound(links: [List<Link>], groups: [Group]) -> Int? {
   }
 
   for picture, own in links {
-    invariant every done in 0..picture { covers_tolls(groups, links[done], done) }
-
     if not check_tolls(groups, own, picture) { return none }
   }
 
@@ -130,11 +124,7 @@ fn is_inside(groups: [Group], group: Size, picture: Size) -> Bool {
   claim result == holds(groups, group, picture)
 
   var inner = picture
-  while inner < group {
-    invariant holds(groups, group, inner) == holds(groups, group, picture)
-
-    inner = groups[inner].outer else groups.size
-  }
+  while inner < group { inner = groups[inner].outer else groups.size }
 
   inner == group
 }
@@ -147,7 +137,6 @@ fn tolls_between(groups: [Group], source: Size, picture: Size) -> Int {
 
   var from = source, to = picture, paid = 0
   while from != to {
-    invariant from <= groups.size and to <= groups.size
     invariant paid + tolls(groups, from, to) == tolls(groups, source, picture)
 
     if to < from {

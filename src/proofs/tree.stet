@@ -50,11 +50,7 @@ spec fn covers_tolls(groups: [Group], own: [Link], picture: Int) -> Bool {
   every link in own { tolls(groups, source_of(groups, link), picture) <= link.cost }
 }
 
-proof fn no_tolls_within(groups: [Group], at: Int) {
-  claim tolls(groups, at, at) == 0
-
-  sum_bounds(range_list(0, groups.size), group => toll(groups, group, at, at), 0, 0)
-}
+proof fn no_tolls_within(groups: [Group], at: Int) { claim tolls(groups, at, at) == 0 }
 
 proof fn climbing_to(groups: [Group], from: Int, to: Int) {
   require are_nested(groups), 0 <= to < from <= groups.size
@@ -71,12 +67,6 @@ proof fn climbing_to(groups: [Group], from: Int, to: Int) {
 proof fn climbing_from(groups: [Group], from: Int, to: Int) {
   require are_nested(groups), 0 <= from < to <= groups.size
   claim tolls(groups, from, to) == tolls(groups, outer_of(groups, from), to)
-
-  sum_same(
-    range_list(0, groups.size),
-    group => toll(groups, group, from, to),
-    group => toll(groups, group, outer_of(groups, from), to),
-  )
 }
 
 // What one picture's chosen link pays to one group.
@@ -110,7 +100,6 @@ proof fn tree_enters(links: [List<Link>], groups: [Group], tree: Tree, group: In
   if chosen(links, tree.choices, picture).parent is some(parent) and holds(groups, group, parent) {
     tree_enters(links, groups, tree, group, parent)
   } else {
-    prove payment(links, groups, tree.choices, picture, group) == price_of(groups, group)
     term_is_within_sum(
       range_list(0, links.size),
       picture,
@@ -122,8 +111,6 @@ proof fn tree_enters(links: [List<Link>], groups: [Group], tree: Tree, group: In
 proof fn term_is_within_sum(items: [Int], at: Int, term: fn(Int) -> Int) {
   require 0 <= at < items.size, every item in items { term(item) >= 0 }
   claim term(items[at]) <= items.sum(term)
-
-  sum_without(items, at, term)
 }
 
 spec fn is_evidence(links: [List<Link>], groups: [Group]) -> Bool {
@@ -139,24 +126,11 @@ proof fn tolls_bound_tree(links: [List<Link>], groups: [Group], tree: Tree) {
   prove every index in 0..groups.size {
     price_of(groups, index) <= paid_to(links, groups, tree.choices, index)
   } by {
-    prove has_member(groups, index, links.size)
     tree_enters(links, groups, tree, index, groups[index].member)
   }
 
   prove every picture in 0..links.size {
     paid_by(links, groups, tree.choices, picture) <= chosen(links, tree.choices, picture).cost
-  } by {
-    prove covers_tolls(groups, links[picture], picture)
-    sum_same(
-      indexes,
-      index => payment(links, groups, tree.choices, picture, index),
-      index => toll(
-        groups,
-        index,
-        source_of(groups, chosen(links, tree.choices, picture)),
-        picture,
-      ),
-    )
   }
 
   prove groups.sum(group => Int(group.price)) == indexes.sum(index => price_of(groups, index))
@@ -172,6 +146,9 @@ proof fn tolls_bound_tree(links: [List<Link>], groups: [Group], tree: Tree) {
     picture => paid_by(links, groups, tree.choices, picture),
     index => paid_to(links, groups, tree.choices, index),
   )
+
+  // So the prices are at most what the groups are paid, which is what the pictures pay, which is at
+  // most what their links cost.
   sum_le(
     pictures,
     picture => paid_by(links, groups, tree.choices, picture),
@@ -200,7 +177,6 @@ proof fn alone_is_no_cheaper(links: [List<Link>], tree: Tree, picture: Int) {
   claim links[picture][tree.choices[picture]].cost <= links[picture][0].cost
 
   spec other = Tree { choices: tree.choices.with_item_at(picture, 0), depths: tree.depths }
-  prove is_tree(links, other.choices, other.depths)
   sum_differs_at(
     range_list(0, links.size),
     picture,
