@@ -84,3 +84,11 @@ test "a file that version 1 wrote still decodes" {
   deep = Picture { plane: icon(4).plane, low_bytes: icon(4, :dark).plane.pixels }
   expect unpack(resource.read(version_1)) == named([icon(8), icon(8, :disabled), icon(16), deep])
 }
+
+test "pack's last check notices one wrong bit, or a missing icon" {
+  var icons = named([icon(4), icon(8)])
+  file = pack(icons, 1).file
+  expect restores(file, icons) and not restores(file, icons[..1]) and not restores(file[1..], icons)
+  icons[1].picture.plane.pixels[0] ^= 1
+  expect not restores(file, icons)
+}

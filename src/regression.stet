@@ -72,3 +72,9 @@ test "it finds a formula from a few samples, and keeps to it" {
     regression.learn(clues, error, 0.5)
   }
 }
+
+test "doubt that has gone below zero starts again" {
+  var regression = Regression { weights: [0.0; clue_count], doubt: diagonal(-1.0) }
+  regression.learn([1.0; clue_count], 5.0, 1.0)
+  expect regression == Regression()
+}
