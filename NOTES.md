@@ -17,3 +17,19 @@
 5. To get one icon, only it and its ancestors are decoded.
 6. A damaged file gives me an error, never a wrong picture or a crash.
 7. Unpacking writes nothing outside the folder that I named, and no command overwrites its input.
+
+## Other rules
+- An icon's cost is all the bytes that it adds to the file, apart from its name and dimensions: its
+  body, the body's size, its parent's number and its checksum.
+- A PNG with 16-bit channels comes back with 16, and any other with 8. Gray and palette files come
+  back as RGBA.
+- `pack` takes files whose names end in .png, in any case, and says which others it skipped. It
+  fails if there are none, or if one is invalid or animated.
+- A link to a PNG file inside the folder is packed as a copy. A link to a folder is skipped, and a
+  .png link that leads out of the folder is an error.
+- The same pictures, names and `--links` give the same file, on any number of cores.
+- `unpack` replaces files of the same names, leaves others alone, and follows no link. If it's
+  interrupted, only some icons may be there, and running it again finishes the job.
+- A resource with any damaged icon can't be unpacked, but `get` still gives the icons that don't
+  descend from that one. `list` reads only the index, so it doesn't notice a damaged icon.
+- A resource of another version is refused. The models' constants are part of the format.
