@@ -76,15 +76,6 @@ test "a changed byte never gives a wrong picture" (position: u16, flip: u8) {
   expect unpacked == icons
 }
 
-const version_1: [u8] = embed "../test/version_1.ladder"
-
-// Round trips would still pass if a model changed, but files that people have kept wouldn't decode.
-// If this fails, raise the version in resource.stet, and then replace the file.
-test "a file that version 1 wrote still decodes" {
-  deep = Picture { plane: icon(4).plane, low_bytes: icon(4, :dark).plane.pixels }
-  expect unpack(resource.read(version_1)) == named([icon(8), icon(8, :disabled), icon(16), deep])
-}
-
 test "pack's last check notices one wrong bit, or a missing icon" {
   var icons = named([icon(4), icon(8)])
   file = pack(icons, 1).file

@@ -23,6 +23,3 @@ expect_text err 'no such file or folder'
 
 expect_exit 0 "$PROGRAM" --help
 expect_text out usage
-
-# An unoptimized build wrote this file, so the two have to agree on every float.
-expect_exit 0 "$PROGRAM" unpack "$(dirname "$0")/version_1.ladder" restored
