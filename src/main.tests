@@ -3,6 +3,7 @@ import server/scenarios {
   CommandResult, check_all_or_nothing, check_concurrent, read_file_bytes, run_command, write_file,
 }
 import ./picture { Picture }
+import ./plain_png { Recipe, formats }
 import ./samples { icon }
 
 fn ladder_of_icons() -> List<Icon> {
@@ -47,6 +48,19 @@ test "icons come back from unpack and from get" with scenarios {
       expect run_command("get r {wanted.name} one.png") == CommandResult {}
       expect picture_in("one.png") == wanted.picture
     }
+  })
+}
+
+test "PNG files of every format come back" with scenarios {
+  made = formats().map(format => {
+    Recipe { format, width: 5, height: 5, is_interlaced: true, has_transparency: true }.make()
+  })
+
+  scenarios.run(main, autostart: false, () => {
+    for at, (file, _) in made { write_file("in/{at}.png", file) }
+    expect run_command("pack in r --links 1").exit_code == 0
+    expect run_command("unpack r out") == CommandResult {}
+    for at, (_, picture) in made { expect picture_in("out/{at}.png") == picture }
   })
 }
 

@@ -1,3 +1,4 @@
+import ./plain_png { Recipe, formats }
 import ./samples { Sketch }
 
 // Builds a file from its header's fields, its filtered rows and any other chunks.
@@ -26,6 +27,48 @@ fn grays(levels: [u8]) -> List<Pixel> { levels.map(level => rgba(level, level, l
 
 test "reading undoes writing" (sketch: Sketch) {
   expect decode(encode(sketch.picture())) == sketch.picture()
+}
+
+fn is_read_exactly(recipe: Recipe) -> Bool {
+  (file, picture) = recipe.make()
+  decode(file) == picture
+}
+
+// At this size every pass has several rows and columns. The seeds give each row each filter.
+test "every format is read exactly, with every filter" {
+  (format, is_interlaced, seed) = (each(formats()), each(false, true), u16(each(0..5)))
+  has_transparency = seed % 2 == 0
+  expect is_read_exactly(Recipe {
+    format,
+    width: 19,
+    height: 13,
+    is_interlaced,
+    has_transparency,
+    seed,
+  })
+}
+
+test "an interlaced file is read exactly, whichever passes are empty" {
+  format = each(formats().filter(format => format.color_type == 0))
+  for width in 1..=9 {
+    for height in 1..=9 {
+      expect is_read_exactly(Recipe { format, width, height, is_interlaced: true })
+    }
+  }
+}
+
+type IconSide = Int where 1 <= it <= 24
+
+test "any file that a plain writer makes is read exactly" (
+  format_number: u8,
+  width: IconSide,
+  height: IconSide,
+  is_interlaced: Bool,
+  has_transparency: Bool,
+  seed: u16,
+) {
+  format = formats()[format_number % formats().size]
+  expect is_read_exactly(Recipe { format, width, height, is_interlaced, has_transparency, seed })
 }
 
 test "each color type, worked by hand" {
