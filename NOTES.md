@@ -25,6 +25,8 @@
   back as RGBA.
 - `pack` takes files whose names end in .png, in any case, and says which others it skipped. It
   fails if there are none, or if one is invalid or animated.
+- A PNG whose palette or transparency is repeated or out of place is invalid, and so is one with
+  more alphas than palette entries. Readers disagree on what its pixels are.
 - A link to a PNG file inside the folder is packed as a copy. A link to a folder is skipped, and a
   .png link that leads out of the folder is an error.
 - The same pictures, names and `--links` give the same file, on any number of cores.

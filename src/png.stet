@@ -81,8 +81,10 @@ fn read_chunks(file: [u8]) -> Chunks {
     match kind.utf8() else fail Unreadable.bad_chunk {
       "IEND" => break
       "IDAT" => chunks.compressed.extend(body)
-      "PLTE" => chunks.palette = body
-      "tRNS" => chunks.transparency = body
+      // Readers disagree on the pixels of a file in which these two are repeated or out of place.
+      "PLTE" if chunks.can_take_palette() => chunks.palette = body
+      "tRNS" if chunks.can_take_transparency(body.size) => chunks.transparency = body
+      "PLTE" | "tRNS" => fail Unreadable.bad_chunk
       "acTL" => fail Unreadable.animated
       // A chunk whose name starts with a capital is one that a reader has to understand.
       else => if kind[0] is not 'a'..='z' { fail Unreadable.bad_chunk }
@@ -95,6 +97,13 @@ fn read_chunks(file: [u8]) -> Chunks {
   }
 
   chunks
+}
+
+fn Chunks.can_take_palette(self) -> Bool { @palette.is_empty() and @compressed.is_empty() }
+
+fn Chunks.can_take_transparency(self, size: Size) -> Bool {
+  fits_palette = @header.color_type is not :indexed or size <= @palette.size / 3
+  fits_palette and @transparency.is_empty() and @compressed.is_empty()
 }
 
 // Returns the chunk's kind and its body.

@@ -110,6 +110,34 @@ test "invalid files are refused" {
   expect decode(file_of((1, 1), 8, 0, [0, 0], [("acTL", [])])) fails :animated
 }
 
+test "a header is accepted only with a format and methods that the standard has" {
+  for code in 0..8 {
+    for depth in 0..=32 {
+      header = parse_header([0, 0, 0, 1, 0, 0, 0, 1, u8(depth), u8(code), 0, 0, 0])
+      expect (header is not none) == formats().has(plain_png.Format { color_type: u8(code), depth })
+    }
+  }
+
+  endings: List<List<u8>> = [[1, 0, 0], [0, 1, 0], [0, 0, 2], [0, 0], [0, 0, 0, 0]]
+  expect parse_header(concat([[0, 0, 0, 1, 0, 0, 0, 1, 8, 0], each(endings)])) is none
+}
+
+// Other readers refuse these or pass over a chunk, so there's no telling which pixels were meant.
+test "a palette or transparency that's repeated or out of place is refused" {
+  palette: (Str, [u8]) = ("PLTE", "rgb".bytes)
+  alphas: (Str, [u8]) = ("tRNS", "a".bytes)
+  expect pixels_of(file_of((1, 1), 8, 3, [0, 0], [palette, alphas])) == [rgba('r', 'g', 'b', 'a')]
+  expect decode(file_of((1, 1), 8, 3, [0, 0], [palette, ("PLTE", [4, 5, 6])])) fails :bad_chunk
+  expect decode(file_of((1, 1), 8, 3, [0, 0], [palette, alphas, ("tRNS", [])])) fails :bad_chunk
+  expect decode(file_of((1, 1), 8, 3, [0, 0], [alphas, palette])) fails :bad_chunk
+  expect decode(file_of((1, 1), 8, 3, [0, 0], [palette, ("tRNS", [1, 2])])) fails :bad_chunk
+
+  var late = file_of((1, 1), 8, 0, [0, 7])
+  end = late.split_off(late.size - 12)
+  put_chunk(edit late, "tRNS", [0, 7])
+  expect decode(late + end) fails :bad_chunk
+}
+
 test "a huge size with no data behind it is refused" {
   side = each(u32(100_000), 0x7fff_ffff)
   expect decode(file_of((side, side), 16, 6, [0, 0])) fails :bad_pixels
