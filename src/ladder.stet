@@ -18,6 +18,10 @@ data Trial { parent: Size?, body: List<u8> }
 
 // Tries each icon alone and from `link_count` others. The icons have to be in order of name.
 pub fn pack(icons: [Icon], link_count: Size) -> Packed {
+  // The file gives back every icon exactly. That's checked on each call, since the coder isn't
+  // proved.
+  claim unpack(resource.read(result.file)) == icons
+
   trials = measure(icons, link_count)
   links = trials.map(own => own.map(trial => trial.link()))
   choices = tree.cheapest(links).choices

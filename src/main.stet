@@ -56,18 +56,21 @@ fn run(command: Command) {
 }
 
 fn pack(folder: cli.File, out: cli.File, link_count: Size) {
+  // What's saved unpacks to the pictures in the files that were read, under those files' names.
+  claim before save(_, contents) {
+    any read_png_files returned files { ladder.unpack(resource.read(contents)) == icons_in(files) }
+  }
+
+  claim if succeeds { save(out, _) returned _ }
+
   files = read_png_files(folder.path(), out.path())
   if files.is_empty() {
     fail BadInput { message: "{folder.text()} has no PNG files" }
   }
 
-  icons = parallel.map(files, ((name, contents)) => {
-    picture = png.decode(contents) catch e { fail BadInput { message: "{name}: {e.message}" } }
-    Icon { name, picture }
-  })
-
+  icons = icons_in(files)
   packed = ladder.pack(icons, link_count)
-  io.save_or_print(out.path(), add => add(packed.file))
+  save(out, packed.file)
   png_size = files.sum(((_, contents)) => Int(contents.size))
   io.print_error(
     "{icons.size.with_noun("picture", "pictures")}: {png_size.with_commas()} bytes as PNG, "
@@ -100,6 +103,19 @@ fn read_png_files(folder: Path, out: Path) -> List<(Text, List<u8>)> {
   files
 }
 
+fn icons_in(files: [(Text, List<u8>)]) -> List<Icon> {
+  claim if succeeds {
+    result.size == files.size and every at, (name, contents) in files {
+      result[at].name == name and result[at].picture == png.decode(contents)
+    }
+  }
+
+  parallel.map(files, ((name, contents)) => {
+    picture = png.decode(contents) catch e { fail BadInput { message: "{name}: {e.message}" } }
+    Icon { name, picture }
+  })
+}
+
 fn unpack(file: cli.File, folder: cli.File) {
   // Nothing is written until every icon has been decoded and checked.
   claim before io.Folder.open_or_create(_) { ladder.unpack returned _ }
@@ -125,8 +141,10 @@ fn get(file: cli.File, name: Str, out: cli.File) {
   picture = ladder.extract(open(file), name)
     else fail BadInput { message: "{file.text()} has no icon named {name}" }
 
-  io.save_or_print(out.path(), add => add(png.encode(picture)))
+  save(out, png.encode(picture))
 }
+
+fn save(out: cli.File, contents: [u8]) { io.save_or_print(out.path(), add => add(contents)) }
 
 fn open(file: cli.File) -> Resource {
   contents = io.read(file.path())
