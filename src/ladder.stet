@@ -1,4 +1,6 @@
 // Packs icons into a resource, and gets them back.
+part proofs/ladder
+
 import crc
 import parallel
 import ./candidates
@@ -21,6 +23,9 @@ pub fn pack(icons: [Icon], link_count: Size) -> Packed {
   // The file gives back every icon exactly. That's checked on each call, since the coder isn't
   // proved.
   claim unpack(resource.read(result.file)) == icons
+  claim every icon in icons {
+    if extract(resource.read(result.file), icon.name) returns picture { picture == icon.picture }
+  }
 
   trials = measure(icons, link_count)
   links = trials.map(own => own.map(trial => trial.link()))
@@ -75,22 +80,52 @@ fn restores(file: [u8], icons: [Icon]) -> Bool {
   unpacked == icons
 }
 
+// What an entry stands for, or none if it or one of its ancestors is damaged.
+pub spec fn picture_at(packed: Resource, at: Int) -> Picture? {
+  decreases packed.depths.get(at) else 0
+
+  entry = try packed.entries.get(at)
+  position = entry.parent else return decoding_of(entry, none)
+  decoding_of(entry, try picture_at(packed, position))
+}
+
+spec fn decoding_of(entry: Entry, parent: read Picture?) -> Picture? {
+  if decode(entry, parent) returns picture { picture } else { none }
+}
+
 // Decodes all the icons, a generation at a time.
 pub fn unpack(packed: Resource) -> List<Icon> fails Damaged {
+  claim if succeeds {
+    result.size == packed.entries.size and every at, icon in result {
+      icon.name == packed.entries[at].name and picture_at(packed, at) == icon.picture
+    }
+  }
+
   entries = packed.entries
   var pictures = List<Picture?>.filled(entries.size, none)
   by_depth = List.filled_by(entries.size, at => at).sorted_by(at => packed.depths[at])
   for generation in by_depth.chunks_by(at => packed.depths[at]) {
-    decoded = parallel.map(generation, at => {
-      position = entries[at].parent else return decode(entries[at], none)
-      decode(entries[at], pictures[position] else panic("a parent is in an earlier generation"))
-    })
+    invariant pictures.size == entries.size
+    invariant every at, known in pictures { known is none or known == picture_at(packed, at) }
 
-    for index, picture in take decoded { pictures[generation[index]] = picture }
+    decoded = parallel.map(generation, at => decode_child(packed, at, pictures))
+
+    prove every index, at in generation { picture_at(packed, at) == decoded[index] }
+    for index, picture in take decoded {
+      invariant pictures.size == entries.size
+      invariant every at, known in pictures { known is none or known == picture_at(packed, at) }
+
+      pictures[generation[index]] = picture
+    }
   }
 
   var icons = List<Icon>()
   for at, picture in take pictures {
+    invariant icons.size == at
+    invariant every done, icon in icons {
+      icon.name == entries[done].name and picture_at(packed, done) == icon.picture
+    }
+
     icons.push(Icon {
       name: entries[at].name,
       picture: picture else panic("each is in a generation"),
@@ -100,13 +135,64 @@ pub fn unpack(packed: Resource) -> List<Icon> fails Damaged {
   icons
 }
 
+fn decode_child(packed: Resource, at: Int, pictures: [Picture?]) -> Picture fails Damaged {
+  proved require every other, known in pictures {
+    known is none or known == picture_at(packed, other)
+  }
+
+  claim if succeeds { picture_at(packed, at) == result }
+
+  entry = packed.entries[at]
+  position = entry.parent else return decode(entry, none)
+  decode(entry, pictures[position] else panic("a parent is in an earlier generation"))
+}
+
 // Decodes one icon, and no others but its ancestors. Returns none if there's no such name.
 pub fn extract(packed: Resource, name: Str) -> Picture? fails Damaged {
+  // It gives what `unpack` would, and no damage stops it but that to the icon or an ancestor.
+  claim every at, entry in packed.entries {
+    if entry.name == name {
+      if picture_at(packed, at) is some(wanted) { succeeds and result == wanted } else { fails }
+    }
+  }
+
+  claim if every entry in packed.entries { entry.name != name } { succeeds and result is none }
+
+  claim before codec.decode(body, _, _) {
+    any at, entry in packed.entries { entry.name == name and needs_body(packed, at, body) }
+  }
+
   var line: List<Size> = [try packed.entries.find_where(entry => entry.name == name)]
-  while packed.entries[line[line.size - 1]].parent is some(parent) { line.push(parent) }
+  while packed.entries[line[line.size - 1]].parent is some(parent) {
+    invariant line.size > 0
+      and is_line(packed.entries, line)
+      and packed.entries[line[0]].name == name
+
+    line.push(parent)
+  }
+
   var picture: Picture? = none
-  for at in reverse line { picture = decode(packed.entries[at], picture) }
+  for step, at in reverse line {
+    invariant if step == line.size {
+      picture is none
+    } else {
+      picture is not none and picture == picture_at(packed, line[step])
+    }
+
+    proof depends_on_line(packed, line, step)
+    prove picture_at(packed, at) == decoding_of(packed.entries[at], picture)
+    picture = decode(packed.entries[at], picture)
+  }
+
   picture
+}
+
+// Whether this is the body of the entry, or of one of its ancestors.
+pub spec fn needs_body(packed: Resource, at: Int, body: [u8]) -> Bool {
+  decreases packed.depths.get(at) else 0
+
+  entry = packed.entries.get(at) else return false
+  entry.body == body or (entry.parent is some(parent) and needs_body(packed, parent, body))
 }
 
 fn decode(entry: Entry, parent: read Picture?) -> Picture fails Damaged {

@@ -42,6 +42,11 @@ pub type Resource { pub readonly entries: List<Entry>, pub readonly depths: List
   // Even in a file that someone has forged, no picture is its own ancestor.
   claim ancestry.descends(@entries.map(entry => entry.parent), @depths)
 
+  // No two pictures have the same name.
+  claim every at in 0..@entries.size {
+    every earlier in 0..at { @entries[earlier].name < @entries[at].name }
+  }
+
 // All the bytes that a picture adds to the file, apart from its line in the catalog.
 pub fn cost(parent: Size?, body_size: Size) -> Size {
   var record = List<u8>()
