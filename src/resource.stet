@@ -47,14 +47,28 @@ pub type Resource { pub readonly entries: List<Entry>, pub readonly depths: List
     every earlier in 0..at { @entries[earlier].name < @entries[at].name }
   }
 
+// The bytes of a picture's record and its body.
+pub spec fn stored_size(parent: Size?, body_size: Size) -> Int {
+  number = if parent is some(position) { position + 1 } else { 0 }
+  leb128.encoding(number).size + leb128.encoding(body_size).size + 4 + body_size
+}
+
+pub spec fn total_cost(entries: [Entry]) -> Int {
+  entries.sum(entry => stored_size(entry.parent, entry.body.size))
+}
+
 // All the bytes that a picture adds to the file, apart from its line in the catalog.
 pub fn cost(parent: Size?, body_size: Size) -> Size {
+  claim result == stored_size(parent, body_size)
+
   var record = List<u8>()
   put_record(edit record, parent, body_size, 0)
   record.size + body_size
 }
 
 fn put_record(edit file: List<u8>, parent: Size?, body_size: Size, checksum: u32) {
+  claim file.size + body_size == old file.size + stored_size(parent, body_size)
+
   leb128.put(edit file, if parent is some(position) { u64(position) + 1 } else { 0 })
   leb128.put(edit file, u64(body_size))
   file.put_le32(checksum)
@@ -62,25 +76,45 @@ fn put_record(edit file: List<u8>, parent: Size?, body_size: Size, checksum: u32
 
 // The entries have to be in order of name.
 pub fn write(entries: [Entry]) -> List<u8> {
+  // Apart from the costs, the file's size depends on nothing but the names and the shapes.
+  claim result.size
+    == opening(entries.map(entry => (entry.name, entry.shape))).size + total_cost(entries) + 4
+
+  var file = opening(entries.map(entry => (entry.name, entry.shape)))
+  spec start = file.size
+  for at, entry in entries {
+    invariant file.size + entries[..at].sum(done => done.body.size)
+      == start + total_cost(entries[..at])
+
+    put_record(edit file, entry.parent, entry.body.size, entry.checksum)
+  }
+
+  file.put_le32(crc.crc32(0, file))
+  spec index_size = file.size
+  for at, entry in entries {
+    invariant file.size == index_size + entries[..at].sum(done => done.body.size)
+
+    file.extend(entry.body)
+  }
+
+  file
+}
+
+// The file as far as the end of the catalog.
+fn opening(lines: [(Text, Shape)]) -> List<u8> {
   var catalog = List<u8>(), last_name: [u8] = []
-  for entry in entries {
-    name = entry.name.bytes
+  for (text, shape) in lines {
+    name = text.bytes
     shared = min(name.common_prefix(last_name).size, 255)
     catalog.extend(concat([[u8(shared)], name[shared..], [0]]))
-    leb128.put(edit catalog, u64(entry.shape.width))
-    leb128.put(edit catalog, u64(entry.shape.height))
-    catalog.push(u8(Int(entry.shape.is_deep)))
+    leb128.put(edit catalog, u64(shape.width))
+    leb128.put(edit catalog, u64(shape.height))
+    catalog.push(u8(Int(shape.is_deep)))
     last_name = name
   }
 
   var file = concat([magic, [version]])
   cursor.put_length_prefixed(edit file, gzip.compress(catalog, format: :raw))
-  for entry in entries {
-    put_record(edit file, entry.parent, entry.body.size, entry.checksum)
-  }
-
-  file.put_le32(crc.crc32(0, file))
-  for entry in entries { file.extend(entry.body) }
   file
 }
 
