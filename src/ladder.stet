@@ -1,8 +1,9 @@
 // Packs icons into a resource, and gets them back.
-part proofs/ladder
+part cost_rules, proofs/ladder
 
 import crc
 import parallel
+import ./ancestry
 import ./candidates
 import ./codec
 import ./picture { Icon, Picture }
@@ -27,11 +28,36 @@ pub fn pack(icons: [Icon], link_count: Size) -> Packed {
     if extract(resource.read(result.file), icon.name) returns picture { picture == icon.picture }
   }
 
-  trials = measure(icons, link_count)
+  // The rules about cost hold of the parents and bodies that are really in the file.
+  spec stored = resource.read(result.file).entries
+  claim result.file == resource.write(stored)
+  claim are_cheapest(stored, icons, candidates.parents_to_try(icons, link_count))
+  claim none_costs_more_than_alone(stored, icons)
+
+  (entries, saved) = choose(icons, candidates.parents_to_try(icons, link_count))
+  file = resource.write(entries)
+  if not restores(file, entries, icons) { panic("the resource doesn't decode to the icons") }
+  Packed { file, saved }
+}
+
+// Returns the entries, and how many bytes their links save.
+fn choose(icons: [Icon], to_try: [List<Size>]) -> (List<Entry>, Size) {
+  require to_try.size == icons.size
+  claim are_cheapest(result.0, icons, to_try)
+  claim none_costs_more_than_alone(result.0, icons)
+
+  trials = measure(icons, to_try)
   links = trials.map(own => own.map(trial => trial.link()))
   choices = tree.cheapest(links).choices
+  prove are_priced(links, icons, to_try)
   var entries = List<Entry>(), saved: Size = 0
   for at, icon in icons {
+    invariant entries.size == at
+    invariant every done, entry in entries {
+      entry.parent == trials[done][choices[done]].parent
+        and entry.body == trials[done][choices[done]].body
+    }
+
     trial = trials[at][choices[at]]
     entries.push(Entry {
       name: icon.name,
@@ -44,30 +70,39 @@ pub fn pack(icons: [Icon], link_count: Size) -> Packed {
     saved += links[at][0].cost - links[at][choices[at]].cost
   }
 
-  file = resource.write(entries)
-  if not restores(file, icons) { panic("the resource doesn't decode to the icons") }
-  Packed { file, saved }
+  prove every at, entry in entries {
+    resource.stored_size(entry.parent, entry.body.size) == tree.chosen(links, choices, at).cost
+  }
+
+  prove resource.total_cost(entries) == tree.total_cost(links, choices)
+  proof no_plan_costs_under(links, icons, to_try, tree.total_cost(links, choices))
+  (entries, saved)
 }
 
 fn Trial.link(self) -> Link {
+  claim result.parent == @parent and result.cost == resource.stored_size(@parent, @body.size)
+
   Link { parent: @parent, cost: resource.cost(@parent, @body.size) }
 }
 
 // Returns each icon's trials, of which the first stores it alone.
-fn measure(icons: [Icon], link_count: Size) -> List<List<Trial>> {
-  var pairs = List<(Size, Size?)>()
-  for child, parents in candidates.parents_to_try(icons, link_count) {
-    pairs.push((child, none))
-    for parent in parents { pairs.push((child, parent)) }
+fn measure(icons: [Icon], to_try: [List<Size>]) -> List<List<Trial>> {
+  claim result.size == icons.size
+  claim are_measured(result, icons, to_try)
+  claim every child in 0..to_try.size {
+    every parent: Size? {
+      if is_candidate(to_try, child, parent) { has_trial(result, child, parent) }
+    }
   }
 
-  bodies = parallel.map(pairs, ((child, parent)) => {
-    position = parent else return codec.encode(icons[child].picture, none)
-    codec.encode(icons[child].picture, icons[position].picture)
-  })
-
+  pairs = pairs_to_try(to_try)
+  bodies = parallel.map(pairs, ((child, parent)) => encode(icons, child, parent))
+  prove every at, (child, parent) in pairs { body_from(icons, child, parent) == bodies[at] }
   var trials = List.filled(icons.size, List<Trial>())
   for at, body in take bodies {
+    invariant trials.size == icons.size and are_measured(trials, icons, to_try)
+    invariant every done in 0..at { has_trial(trials, pairs[done].0, pairs[done].1) }
+
     (child, parent) = pairs[at]
     trials[child].push(Trial { parent, body })
   }
@@ -75,9 +110,43 @@ fn measure(icons: [Icon], link_count: Size) -> List<List<Trial>> {
   trials
 }
 
-fn restores(file: [u8], icons: [Icon]) -> Bool {
-  unpacked = unpack(resource.read(file)) catch _ { return false }
-  unpacked == icons
+// Lists each child with each of its possible parents, so that the work can be shared out evenly.
+fn pairs_to_try(to_try: [List<Size>]) -> List<(Size, Size?)> {
+  claim every pair: (Size, Size?) { result.has(pair) == is_candidate(to_try, pair.0, pair.1) }
+
+  var pairs = List<(Size, Size?)>()
+  for child, parents in to_try {
+    invariant every pair: (Size, Size?) {
+      pairs.has(pair) == (pair.0 < child and is_candidate(to_try, pair.0, pair.1))
+    }
+
+    pairs.push((child, none))
+    spec earlier = pairs
+    for done, parent in parents {
+      invariant every pair: (Size, Size?) {
+        pairs.has(pair)
+          == (earlier.has(pair)
+            or (pair.0 == child and pair.1 is some(other) and parents[..done].has(other)))
+      }
+
+      pairs.push((child, parent))
+    }
+  }
+
+  pairs
+}
+
+fn encode(icons: [Icon], child: Size, parent: Size?) -> List<u8> {
+  claim body_from(icons, child, parent) == result
+
+  position = parent else return codec.encode(icons[child].picture, none)
+  codec.encode(icons[child].picture, icons[position].picture)
+}
+
+fn restores(file: [u8], entries: [Entry], icons: [Icon]) -> Bool {
+  packed = resource.read(file) catch _ { return false }
+  unpacked = unpack(packed) catch _ { return false }
+  packed.entries == entries and unpacked == icons
 }
 
 // What an entry stands for, or none if it or one of its ancestors is damaged.

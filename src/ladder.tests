@@ -26,7 +26,7 @@ test "no icon takes more of the file than it does alone" {
 // This tries all 4^4 ways to give the icons parents, and writes each one that's a tree.
 test "no other tree gives a smaller file" {
   icons = family()[..4]
-  trials = measure(icons, 3)
+  trials = measure(icons, candidates.parents_to_try(icons, 3))
   entries = resource.read(pack(icons, 3).file).entries
   var sizes = List<Size>()
   for number in 0..256 {
@@ -79,7 +79,9 @@ test "a changed byte never gives a wrong picture" (position: u16, flip: u8) {
 test "pack's last check notices one wrong bit, or a missing icon" {
   var icons = named([icon(4), icon(8)])
   file = pack(icons, 1).file
-  expect restores(file, icons) and not restores(file, icons[..1]) and not restores(file[1..], icons)
+  entries = resource.read(file).entries
+  expect restores(file, entries, icons) and not restores(file[1..], entries, icons)
+  expect not restores(file, entries, icons[..1]) and not restores(file, entries[..1], icons)
   icons[1].picture.plane.pixels[0] ^= 1
-  expect not restores(file, icons)
+  expect not restores(file, entries, icons)
 }

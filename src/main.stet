@@ -61,6 +61,11 @@ fn pack(folder: cli.File, out: cli.File, link_count: Size) {
     any read_png_files returned files { ladder.unpack(resource.read(contents)) == icons_in(files) }
   }
 
+  // It's the file that the rules about cost are claimed of.
+  claim before save(_, contents) {
+    any ladder.pack(_, count) returned made { count == link_count and contents == made.file }
+  }
+
   claim if succeeds { save(out, _) returned _ }
 
   files = read_png_files(folder.path(), out.path())

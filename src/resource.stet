@@ -48,7 +48,9 @@ pub type Resource { pub readonly entries: List<Entry>, pub readonly depths: List
   }
 
 // The bytes of a picture's record and its body.
-pub spec fn stored_size(parent: Size?, body_size: Size) -> Int {
+pub spec fn stored_size(parent: Size?, body_size: Int) -> Int {
+  require body_size >= 0
+
   number = if parent is some(position) { position + 1 } else { 0 }
   leb128.encoding(number).size + leb128.encoding(body_size).size + 4 + body_size
 }

@@ -1,0 +1,56 @@
+// The rules about cost that `pack` claims. They're stated by what the coder gives for each link,
+// and know nothing of how the links are measured or searched.
+part of ladder
+
+// Each entry is its icon, coded alone or from one of the parents `to_try`, and no tree of those
+// links would cost less.
+pub spec fn are_cheapest(entries: [Entry], icons: [Icon], to_try: [List<Size>]) -> Bool {
+  entries.size == icons.size
+    and (every at, entry in entries {
+      is_candidate(to_try, at, entry.parent) and body_from(icons, at, entry.parent) == entry.body
+    })
+    and every other: Plan {
+      if is_possible(other, to_try) { resource.total_cost(entries) <= plan_cost(other, icons) }
+    }
+}
+
+pub spec fn none_costs_more_than_alone(entries: [Entry], icons: [Icon]) -> Bool {
+  every at, entry in entries {
+    resource.stored_size(entry.parent, entry.body.size) <= cost_from(icons, at, none)
+  }
+}
+
+// A parent for each icon, with depths to show that there's no cycle.
+pub data Plan { parents: List<Size?>, depths: List<Size> }
+
+spec fn is_possible(plan: Plan, to_try: [List<Size>]) -> Bool {
+  plan.parents.size == to_try.size
+    and ancestry.descends(plan.parents, plan.depths)
+    and every at, parent in plan.parents { is_candidate(to_try, at, parent) }
+}
+
+spec fn is_candidate(to_try: [List<Size>], child: Int, parent: Size?) -> Bool {
+  own = to_try.get(child) else return false
+  position = parent else return true
+  own.has(position)
+}
+
+spec fn plan_cost(plan: Plan, icons: [Icon]) -> Int {
+  range_list(0, icons.size).sum(at => cost_from(icons, at, plan.parents.get(at) else none))
+}
+
+spec fn cost_from(icons: [Icon], child: Int, parent: Size?) -> Int {
+  body = body_from(icons, child, parent) else return 0
+  resource.stored_size(parent, body.size)
+}
+
+spec fn body_from(icons: [Icon], child: Int, parent: Size?) -> List<u8>? {
+  picture = (try icons.get(child)).picture
+  position = parent else return encoding_of(picture, none)
+  encoding_of(picture, (try icons.get(position)).picture)
+}
+
+// Only claims call this. It's optional since the coder isn't proved to return.
+fn encoding_of(picture: Picture, parent: read Picture?) -> List<u8>? {
+  codec.encode(picture, parent)
+}
