@@ -13,6 +13,13 @@ pub fn depths_of(parents: [Size?]) -> List<Size>? {
 
   var children = List.filled(parents.size, List<Size>()), to_visit = List<Size>()
   for picture, parent in parents {
+    invariant children.size == parents.size
+    invariant every own in children {
+      every child in own { child < parents.size }
+    }
+
+    invariant every root in to_visit { root < parents.size }
+
     if parent is some(source) {
       if source >= parents.size { return none }
       children[source].push(picture)
@@ -21,10 +28,19 @@ pub fn depths_of(parents: [Size?]) -> List<Size>? {
     }
   }
 
+  // A picture has one parent, so none is visited twice.
   var depths = List.filled(parents.size, Size(0))
-  while to_visit.pop() is some(picture) {
+  for visited in 0..parents.size {
+    invariant every depth in depths { depth <= visited }
+    invariant every waiting in to_visit { waiting < parents.size }
+
+    picture = to_visit.pop() else break
+    child_depth = depths[picture] + 1
     for child in children[picture] {
-      depths[child] = depths[picture] + 1
+      invariant every depth in depths { depth <= visited + 1 }
+      invariant every waiting in to_visit { waiting < parents.size }
+
+      depths[child] = child_depth
       to_visit.push(child)
     }
   }
@@ -41,4 +57,17 @@ test "depths, cycles and missing parents" {
   expect depths_of([2, none, 1, 1]) == [2, 0, 1, 1]
   expect depths_of([0]) is none and depths_of([none, 2, 3, 1]) is none
   expect depths_of([none, 2]) is none
+}
+
+// Each of four pictures has no parent, one of the four, or one that's missing.
+test "every small forest is accepted, with its exact depths" {
+  var forests = 0
+  for number in 0..6 * 6 * 6 * 6 {
+    parents = [1, 6, 36, 216].map(place => Size.of(number / place % 6 - 1))
+    depths = depths_of(parents) else continue
+    expect depths == parents.map(parent => if parent is some(at) { depths[at] + 1 } else { 0 })
+    forests += 1
+  }
+
+  expect forests == 125  // That's all of them, by Cayley's formula.
 }

@@ -33,6 +33,21 @@ test "any bytes decode to a picture of the right shape" (
   expect decode(body, shape, parent.picture()).shape() == shape
 }
 
+// No encoder would lead the models where these bytes do, and they have time to drift far.
+test "a long forged body decodes without a panic" (seed: u8, pattern: List<u8>, parent: Sketch) {
+  noise = samples.noise(600, 1, seed).pixels
+  body = List.filled_by(noise.size, at => {
+    if pattern.is_empty() or seed % 2 == 0 {
+      u8.wrap(noise[at])
+    } else {
+      pattern[at % pattern.size]
+    }
+  })
+
+  shape = Shape { width: 24, height: 16, is_deep: parent.is_deep }
+  expect decode(body, shape, parent.picture()).shape() == shape
+}
+
 test "a larger size makes an icon cheaper" {
   expect encode(icon(16), icon(64)).size < encode(icon(16), none).size * 3 / 4
 }

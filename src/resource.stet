@@ -42,10 +42,18 @@ pub type Resource { pub readonly entries: List<Entry>, pub readonly depths: List
   // Even in a file that someone has forged, no picture is its own ancestor.
   claim ancestry.descends(@entries.map(entry => entry.parent), @depths)
 
+  // No name leads out of the folder that it's unpacked in.
+  claim every entry in @entries { stays_inside(entry.name) }
+
   // No two pictures have the same name.
   claim every at in 0..@entries.size {
     every earlier in 0..at { @entries[earlier].name < @entries[at].name }
   }
+
+// An absolute path starts with an empty part.
+spec fn stays_inside(name: Str) -> Bool {
+  every part in name.split('/') { part != "" and part != ".." }
+}
 
 // The bytes of a picture's record and its body.
 pub spec fn stored_size(parent: Size?, body_size: Int) -> Int {
@@ -122,6 +130,8 @@ fn opening(lines: [(Text, Shape)]) -> List<u8> {
 
 // Checks all but the bodies, which are checked as they're decoded.
 pub fn read(file: [u8]) -> Resource fails Invalid {
+  claim never panics
+
   if not file.starts_with(magic) { fail Invalid.not_a_resource }
   entries = read_entries(file) catch cursor.Error(_) { fail Invalid.wrong_size }
   for at, entry in entries {

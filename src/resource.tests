@@ -50,3 +50,31 @@ test "a forged index is refused" {
     entry(each("", "/a", "../a", "a/../../b", "a//b", "./a", "a/")),
   ])) fails :unsafe_name
 }
+
+// Makes a file with any catalog, one record and a correct checksum.
+fn with_catalog(catalog: [u8]) -> List<u8> {
+  var file = concat([magic, [version]])
+  cursor.put_length_prefixed(edit file, gzip.compress(catalog, format: :raw))
+  put_record(edit file, none, 0, 7)
+  file.put_le32(crc.crc32(0, file))
+  file
+}
+
+test "a forged catalog is refused" {
+  expect read(with_catalog([0, 'a', 0, 2, 2, 0])).entries == [entry("a")]
+  forgeries: List<List<u8>> = [
+    [1, 'a', 0, 2, 2, 0],                          // There's no earlier name to share a byte with.
+    [0, 0xff, 0, 2, 2, 0],                         // The name isn't UTF-8.
+    [0, 'a', 0, 0, 2, 0],                          // The width is 0.
+    [0, 'a', 0, 2, 0x80, 0x80, 0x80, 0x80, 8, 0],  // The height is 2^31.
+    [0, 'a', 0, 2, 2, 2],                          // There's no such depth.
+    [0, 'a', 0, 2, 2],                             // The line is cut short.
+  ]
+  expect read(with_catalog(each(forgeries))) fails :bad_index
+}
+
+test "a file of another version is refused as that" {
+  var file = write(ladder())
+  file[magic.size] = each(u8(0), 2)
+  expect read(file) fails :unknown_version
+}
