@@ -28,6 +28,10 @@ data BadInput { message: Text }
 
 data WouldOverwrite { name: Text }
 
+// A file is written in only these two ways, which have claims below.
+claim never uses files except [files.read, save, unpack]
+claim never uses save except [pack, get]
+
 fn main() -> u8 {
   command = cli.read<Command>("ladder") catch e { return cli.report(e) }
   run(command) catch failure {
@@ -66,7 +70,8 @@ fn pack(folder: cli.File, out: cli.File, link_count: Size) {
     any ladder.pack(_, count) returned made { count == link_count and contents == made.file }
   }
 
-  claim if succeeds { save(out, _) returned _ }
+  claim before save(to, _) { to == out }
+  claim if succeeds { save returned _ }
 
   files = read_png_files(folder.path(), out.path())
   if files.is_empty() {
@@ -125,11 +130,38 @@ fn unpack(file: cli.File, folder: cli.File) {
   // Nothing is written until every icon has been decoded and checked.
   claim before io.Folder.open_or_create(_) { ladder.unpack returned _ }
 
+  // Every write goes through the folder that was named, and a Folder's calls can't leave it.
+  claim before io.Folder.open_or_create(path) { path == folder.path() }
+  claim never uses files except [
+    open,
+    io.stat,
+    io.Folder.open_or_create,
+    io.Folder.stat,
+    io.Folder.make_folders,
+    io.Folder.save,
+    io.Folder.sync_tree,
+  ]
+
+  // Each icon in turn is saved under its own name, and none is left out.
+  claim before io.Folder.save(_, name, saved, _, _) {
+    any ladder.unpack returned all {
+      all.get(io.Folder.save.calls.size) is some(next)
+        and name == next.name
+        and saved == png.encode(next.picture)
+    }
+  }
+
+  claim if succeeds {
+    any ladder.unpack returned all { io.Folder.save.calls.size == all.size }
+  }
+
   icons = ladder.unpack(open(file))
   contents = parallel.map(icons, icon => png.encode(icon.picture))
   input = io.stat(file.path())
   target = io.Folder.open_or_create(folder.path())
   for at, icon in icons {
+    invariant io.Folder.save.calls.size == at
+
     if icon.name.cut_last('/') is (above, some(_)) { target.make_folders(above, durable: false) }
     if target.stat(icon.name) is some(there) and input is some(stat) and there.is_same_file(stat) {
       fail WouldOverwrite { name: file.text() }
@@ -142,6 +174,16 @@ fn unpack(file: cli.File, folder: cli.File) {
 }
 
 fn get(file: cli.File, name: Str, out: cli.File) {
+  // It saves the icon that was asked for, and never over the resource.
+  claim before save(to, contents) {
+    to == out
+      and io.is_same_file(file.path(), out.path()) returned false
+      and last ladder.extract(_, name) returned some(found)
+      and contents == png.encode(found)
+  }
+
+  claim if succeeds { save returned _ }
+
   if io.is_same_file(file.path(), out.path()) { fail WouldOverwrite { name: file.text() } }
   picture = ladder.extract(open(file), name)
     else fail BadInput { message: "{file.text()} has no icon named {name}" }

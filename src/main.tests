@@ -1,6 +1,7 @@
 // These tests run the real main on a simulated machine.
 import server/scenarios {
-  CommandResult, check_all_or_nothing, check_concurrent, read_file_bytes, run_command, write_file,
+  CommandResult, check_all_or_nothing, check_concurrent, read_file, read_file_bytes, run_command,
+  write_file,
 }
 import ./picture { Picture }
 import ./plain_png { Recipe, formats }
@@ -105,6 +106,15 @@ test "a damaged resource writes no icons" with scenarios {
     write_file("r", file)
     expect run_command("unpack r out") == refusal(1, "8.PNG is damaged in the resource")
     expect read_file_bytes("out/4/a.png") is none
+  })
+}
+
+test "unpack replaces files of the same names, and leaves others alone" with scenarios {
+  with_resource(() => {
+    write_file("out/4/a.png", "old")
+    write_file("out/4/b.png", "other")
+    expect run_command("unpack r out") == CommandResult {}
+    expect picture_in("out/4/a.png") == icon(4) and read_file("out/4/b.png") == "other"
   })
 }
 
