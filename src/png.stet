@@ -1,4 +1,6 @@
 // Reads any still PNG file, and writes RGBA ones.
+part proofs/png
+
 import crc
 import cursor
 import gzip
@@ -24,15 +26,21 @@ table ColorType | code: u8 | channels: Int | min_depth: Int | max_depth: Int {
   color_alpha   | 6        | 4             | 8              | 16
 }
 
-data Header { width: Side, height: Side, depth: Int, color_type: ColorType, is_interlaced: Bool }
+// The bits in a sample.
+type Depth = Int where it == 1 or it == 2 or it == 4 or it == 8 or it == 16
+
+data Header { width: Side, height: Side, depth: Depth, color_type: ColorType, is_interlaced: Bool }
 
 // The chunks that decide the pixels.
 data Chunks { header: Header, palette: [u8], transparency: [u8], compressed: List<u8> }
 
 // The pixels that one pass covers. It starts at (left, top), and moves in these steps.
 data Pass { left: Int, top: Int, step_x: Int, step_y: Int }
+  where 0 <= left < step_x <= 8 and 0 <= top < step_y <= 8
 
 pub fn decode(file: [u8]) -> Picture fails Unreadable {
+  claim never panics
+
   chunks = read_chunks(file) catch cursor.Error(_) { fail Unreadable.truncated }
   header = chunks.header
   var rows = inflate(chunks)
@@ -42,15 +50,24 @@ pub fn decode(file: [u8]) -> Picture fails Unreadable {
   var pixels = List.filled(count, Pixel(0))
   var low_bytes = List.filled(if header.depth == 16 { count } else { 0 }, Pixel(0))
   var at = 0
-  for pass in header.passes() {
+  for done, pass in header.passes() {
+    invariant 0 <= at and at + data_size(header, header.passes()[done..]) == rows.size
+
+    proof first_pass(header, header.passes()[done..])
+    spec later = data_size(header, header.passes()[done + 1..])
     columns = header.columns(pass)
     row_size = header.row_size(pass)
     var above = List.filled(row_size, u8(0))
-    for y in pass.top..header.height by pass.step_y {
+    for line in 0..header.lines(pass) {
+      invariant 0 <= at and at + (header.lines(pass) - line) * (1 + row_size) + later == rows.size
+
+      y = pass.top + line * pass.step_y
+      prove y < header.height
       filter = rows[at]
       edit row = rows[at + 1..at + 1 + row_size]
       unfilter(filter, edit row, above, header.pixel_bits().ceil_div(8))
       for column in 0..columns {
+        prove pass.left + column * pass.step_x < header.width
         [r, g, b, a] = chunks.channels_at(row, column)
         place = y * header.width + pass.left + column * pass.step_x
         pixels[place] = rgba(u8(r >> 8), u8(g >> 8), u8(b >> 8), u8(a >> 8))
@@ -71,6 +88,8 @@ pub fn decode(file: [u8]) -> Picture fails Unreadable {
 }
 
 fn read_chunks(file: [u8]) -> Chunks {
+  claim if succeeds { has_whole_key(result) }
+
   var input = cursor.new(file.strip_prefix(signature) else fail Unreadable.not_png)
   (first_kind, first_body) = read_chunk(edit input)
   if first_kind != "IHDR".bytes { fail Unreadable.bad_header }
@@ -118,13 +137,12 @@ fn parse_header(body: [u8]) -> Header? {
   if body.size != 13 { return none }
   [depth, code, 0, 0, interlace] = body[8..] else return none
   color_type = try ColorType.all.first_where(candidate => candidate.code == code)
-  is_allowed =
-    color_type.min_depth <= depth <= color_type.max_depth and Int(depth).is_power_of_two()
+  is_allowed = color_type.min_depth <= depth <= color_type.max_depth
   if not is_allowed or interlace > 1 { return none }
   Header {
     width: try Side.of(body.load_be32(0)),
     height: try Side.of(body.load_be32(4)),
-    depth,
+    depth: try Depth.of(depth),
     color_type,
     is_interlaced: interlace == 1,
   }
@@ -132,6 +150,8 @@ fn parse_header(body: [u8]) -> Header? {
 
 // Returns the passes that have any pixels.
 fn Header.passes(self) -> List<Pass> {
+  claim result.size <= 7 and every pass in result { pass.left < @width and pass.top < @height }
+
   if not @is_interlaced { return [Pass { left: 0, top: 0, step_x: 1, step_y: 1 }] }
   [(0, 0, 8, 8), (4, 0, 8, 8), (0, 4, 4, 8), (2, 0, 4, 4), (0, 2, 2, 4), (1, 0, 2, 2), (0, 1, 1, 2)]
     .map(((left, top, step_x, step_y)) => Pass { left, top, step_x, step_y })
@@ -140,14 +160,22 @@ fn Header.passes(self) -> List<Pass> {
 
 fn Header.pixel_bits(self) -> Int { @depth * @color_type.channels }
 fn Header.columns(self, pass: Pass) -> Int { (@width - pass.left).ceil_div(pass.step_x) }
+fn Header.lines(self, pass: Pass) -> Int { (@height - pass.top).ceil_div(pass.step_y) }
 fn Header.row_size(self, pass: Pass) -> Int { (@columns(pass) * @pixel_bits()).ceil_div(8) }
 
 // Returns the rows of every pass, each after the byte that names its filter.
 fn inflate(chunks: Chunks) -> List<u8> {
+  claim never panics
+  claim if succeeds {
+    result.size == data_size(chunks.header, chunks.header.passes())
+  }
+
   header = chunks.header
   var total = i128(0)
-  for pass in header.passes() {
-    total += i128((header.height - pass.top).ceil_div(pass.step_y)) * (1 + header.row_size(pass))
+  for done, pass in header.passes() {
+    invariant total == data_size(header, header.passes()[..done]) and 0 <= total <= done * (1 << 70)
+
+    total += i128(header.lines(pass)) * (1 + header.row_size(pass))
   }
 
   size = Size.of(total) else fail Unreadable.bad_pixels
@@ -195,6 +223,14 @@ fn paeth(left: u8, above: u8, corner: u8) -> u8 {
 
 // Returns a pixel's red, green, blue and alpha, each stretched to 16 bits.
 inline fn Chunks.channels_at(self, row: [u8], column: Int) -> [Int; 4] {
+  proved require has_whole_key(self),
+    0 <= column < 1 << 31,
+    (column + 1) * @header.pixel_bits() <= 8 * row.size
+  claim never panics
+  claim if succeeds {
+    every level in result { 0 <= level <= 0xffff }
+  }
+
   depth = @header.depth
   channels = @header.color_type.channels
   var stored = [0; 4]
