@@ -57,6 +57,12 @@ test "an interlaced file is read exactly, whichever passes are empty" {
   }
 }
 
+test "a file that's over 256 pixels wide or high is read exactly" {
+  (format, is_interlaced) = (each(formats()), each(false, true))
+  (width, height) = each((300, 5), (5, 300))
+  expect is_read_exactly(Recipe { format, width, height, is_interlaced })
+}
+
 type IconSide = Int where 1 <= it <= 24
 
 test "any file that a plain writer makes is read exactly" (
