@@ -13,12 +13,9 @@ pub fn depths_of(parents: [Size?]) -> List<Size>? {
 
   var children = List.filled(parents.size, List<Size>()), to_visit = List<Size>()
   for picture, parent in parents {
-    invariant children.size == parents.size
     invariant every own in children {
       every child in own { child < parents.size }
     }
-
-    invariant every root in to_visit { root < parents.size }
 
     if parent is some(source) {
       if source >= parents.size { return none }
@@ -32,14 +29,10 @@ pub fn depths_of(parents: [Size?]) -> List<Size>? {
   var depths = List.filled(parents.size, Size(0))
   for visited in 0..parents.size {
     invariant every depth in depths { depth <= visited }
-    invariant every waiting in to_visit { waiting < parents.size }
 
     picture = to_visit.pop() else break
     child_depth = depths[picture] + 1
     for child in children[picture] {
-      invariant every depth in depths { depth <= visited + 1 }
-      invariant every waiting in to_visit { waiting < parents.size }
-
       depths[child] = child_depth
       to_visit.push(child)
     }

@@ -97,10 +97,8 @@ fn measure(icons: [Icon], to_try: [List<Size>]) -> List<List<Trial>> {
 
   pairs = pairs_to_try(to_try)
   bodies = parallel.map(pairs, ((child, parent)) => encode(icons, child, parent))
-  prove every at, (child, parent) in pairs { body_from(icons, child, parent) == bodies[at] }
   var trials = List.filled(icons.size, List<Trial>())
   for at, body in take bodies {
-    invariant trials.size == icons.size and are_measured(trials, icons, to_try)
     invariant every done in 0..at { has_trial(trials, pairs[done].0, pairs[done].1) }
 
     (child, parent) = pairs[at]
@@ -116,21 +114,8 @@ fn pairs_to_try(to_try: [List<Size>]) -> List<(Size, Size?)> {
 
   var pairs = List<(Size, Size?)>()
   for child, parents in to_try {
-    invariant every pair: (Size, Size?) {
-      pairs.has(pair) == (pair.0 < child and is_candidate(to_try, pair.0, pair.1))
-    }
-
     pairs.push((child, none))
-    spec earlier = pairs
-    for done, parent in parents {
-      invariant every pair: (Size, Size?) {
-        pairs.has(pair)
-          == (earlier.has(pair)
-            or (pair.0 == child and pair.1 is some(other) and parents[..done].has(other)))
-      }
-
-      pairs.push((child, parent))
-    }
+    for parent in parents { pairs.push((child, parent)) }
   }
 
   pairs

@@ -134,6 +134,8 @@ proof fn tolls_bound_tree(links: [List<Link>], groups: [Group], tree: Tree) {
   }
 
   prove groups.sum(group => Int(group.price)) == indexes.sum(index => price_of(groups, index))
+
+  // Each group is paid its price, so all of them together are.
   sum_le(
     indexes,
     index => price_of(groups, index),
