@@ -39,21 +39,41 @@ about 4 s a megapixel for each link.
 4. **The file** has an index, and then a body for each picture (src/resource.stet).
 
 ## What's proved, checked and tested
-**Checked on every `pack`, by a check that's proved.** The dependencies have no cycle, no other tree
-of the measured links costs less, and no icon costs more than its measured cost alone. If the search
-ever got that wrong, `pack` would panic and write nothing. That it never does is only tested, and so
-is that the measured costs are the bytes in the file.
+**Checked on every `pack`.** The coder and the search aren't proved, so `pack` checks their work. If
+either went wrong, it would panic and write nothing. That it never does is only tested. It's proved
+that no file is saved without those checks, and that they mean all this of the saved file:
+- It decodes to exactly the names and pixels that were read, whether by `unpack` or by `get`.
+  Finding, reading and writing the PNG files are only tested.
+- Its dependencies have no cycle, and no other tree of the candidate links would cost less
+  (src/cost_rules.stet). Picking the candidates is only tested.
+- No icon costs more in it than that icon would if it were coded alone.
 
-**Checked on every run.** Before `pack` writes a file, it decodes it and compares every pixel with
-those that it read. `get` and `unpack` compare each picture that they decode with its CRC-32.
+**Checked on every `get` and `unpack`.** The index, and each picture that's decoded, is compared
+with its CRC-32. That catches accidents, but not a forger.
 
-**Proved.** A resource that's accepted has no cycle and no missing parent, even if it was forged.
-`unpack` doesn't open its folder until all the icons have been decoded.
+**Proved.**
+- A file that `pack` writes has the size of its icons' costs, plus an amount that depends only on
+  their names, dimensions and bit depths.
+- Reading a PNG file or a resource's index never panics, whatever its bytes are.
+- A resource that's accepted has no cycle, no missing parent, no name twice, and no name that starts
+  with `/` or has a `..` part, even if it was forged.
+- `get` decodes only the icon and its ancestors, so damage to other icons' bodies doesn't stop it.
+  It gives the same picture as `unpack`.
+- `unpack` doesn't open its folder until all the icons have been decoded. If it succeeds, it has
+  saved each one under its own name. It writes only through that folder, and relies on Stet's
+  library to follow no link out of it.
+- `pack` and `get` save only to the file that you named, and `get` first makes sure that it isn't
+  the resource.
 
 **Only tested.**
-- PNG files are read and written correctly, and the coder and the scaler are right.
-- `get` needs no bodies but those of the icon and its ancestors.
-- Damaged files are refused without a panic. A small valid file can still stand for a huge picture,
+- PNG files are read exactly. Every color type, depth and filter, interlaced or not, is compared
+  with a plain writer that shares only the deflate and CRC libraries with the reader
+  (src/plain_png.tests). The files that are written read back, and the 8-bit ones are also read by
+  Python.
+- Files that version 1 wrote still decode. Those in test/version_1 have 176 pictures, from 1 to 300
+  pixels wide, with steps such as 32 to 24, themes and 16-bit channels.
+- The scaler agrees with a plain version, and the search with trying every tree.
+- A damaged body is refused without a panic. A small valid file can still stand for a huge picture,
   at up to 16,384 pixels a byte, and so use up the memory.
-- `unpack` stays inside its folder, no command overwrites its input, and a crash during `pack`
+- `pack` and `unpack` don't overwrite their input, even through a link, and a crash during `pack`
   leaves the old resource or the new one.
