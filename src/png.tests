@@ -144,6 +144,13 @@ test "a palette or transparency that's repeated or out of place is refused" {
   expect decode(late + end) fails :bad_chunk
 }
 
+test "a transparent color is refused before a palette, or after an empty chunk of pixels" {
+  key: (Str, [u8]) = ("tRNS", "\0r\0g\0b".bytes)
+  expect pixels_of(file_of((1, 1), 8, 2, "\0rgb", [key])) == [rgba('r', 'g', 'b', 0)]
+  expect decode(file_of((1, 1), 8, 2, "\0rgb", [key, ("PLTE", [1, 2, 3])])) fails :bad_chunk
+  expect decode(file_of((1, 1), 8, 2, "\0rgb", [("IDAT", []), key])) fails :bad_chunk
+}
+
 test "a huge size with no data behind it is refused" {
   side = each(u32(100_000), 0x7fff_ffff)
   expect decode(file_of((side, side), 16, 6, [0, 0])) fails :bad_pixels
