@@ -151,6 +151,37 @@ test "a transparent color is refused before a palette, or after an empty chunk o
   expect decode(file_of((1, 1), 8, 2, "\0rgb", [("IDAT", []), key])) fails :bad_chunk
 }
 
+// Every list of up to `length` of these chunks.
+fn sequences_of(chunks: [(Str, [u8])], length: Int) -> List<List<(Str, [u8])>> {
+  var sequences: List<List<(Str, [u8])>> = [[]]
+  if length == 0 { return sequences }
+  for shorter in sequences_of(chunks, length - 1) {
+    for chunk in chunks { sequences.push(shorter + [chunk]) }
+  }
+
+  sequences
+}
+
+test "chunks are accepted in just the orders that the standard allows" {
+  chunks: List<(Str, [u8])> = [
+    ("PLTE", "rgb".bytes),
+    ("PLTE", []),
+    ("tRNS", "\0r\0g\0b".bytes),
+    ("tRNS", []),
+    ("IDAT", []),
+  ]
+  for others in sequences_of(chunks, 4) {
+    kinds = others.map(((kind, _)) => kind).join("")
+    is_allowed = kinds.trim_prefix("PLTE").trim_prefix("tRNS").replace("IDAT", "").is_empty()
+    file = file_of((1, 1), 8, 2, "\0abc", others)
+    if is_allowed {
+      expect pixels_of(file) == [rgba('a', 'b', 'c', 255)]
+    } else {
+      expect decode(file) fails :bad_chunk
+    }
+  }
+}
+
 test "a huge size with no data behind it is refused" {
   side = each(u32(100_000), 0x7fff_ffff)
   expect decode(file_of((side, side), 16, 6, [0, 0])) fails :bad_pixels
