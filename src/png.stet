@@ -34,6 +34,10 @@ data Header { width: Side, height: Side, depth: Depth, color_type: ColorType, is
 // The chunks that decide the pixels.
 data Chunks { header: Header, palette: [u8], transparency: [u8], compressed: List<u8> }
 
+// Those chunks come in this order, and only the last may be repeated. Readers disagree on the
+// pixels of any other file.
+type Stage = header | palette | transparency | pixels
+
 // The pixels that one pass covers. It starts at (left, top), and moves in these steps.
 data Pass { left: Int, top: Int, step_x: Int, step_y: Int }
   where 0 <= left < step_x <= 8 and 0 <= top < step_y <= 8
@@ -95,14 +99,23 @@ fn read_chunks(file: [u8]) -> Chunks {
   if first_kind != "IHDR".bytes { fail Unreadable.bad_header }
   header = parse_header(first_body) else fail Unreadable.bad_header
   var chunks = Chunks { header, palette: [], transparency: [], compressed: [] }
+  var stage = Stage.header
   loop {
     (kind, body) = read_chunk(edit input)
     match kind.utf8() else fail Unreadable.bad_chunk {
       "IEND" => break
-      "IDAT" => chunks.compressed.extend(body)
-      // Readers disagree on the pixels of a file in which these two are repeated or out of place.
-      "PLTE" if chunks.can_take_palette() => chunks.palette = body
-      "tRNS" if chunks.can_take_transparency(body.size) => chunks.transparency = body
+      "PLTE" if stage is :header => {
+        chunks.palette = body
+        stage = :palette
+      }
+      "tRNS" if stage is :header | :palette and chunks.has_room_for_alphas(body.size) => {
+        chunks.transparency = body
+        stage = :transparency
+      }
+      "IDAT" => {
+        chunks.compressed.extend(body)
+        stage = :pixels
+      }
       "PLTE" | "tRNS" => fail Unreadable.bad_chunk
       "acTL" => fail Unreadable.animated
       // A chunk whose name starts with a capital is one that a reader has to understand.
@@ -118,11 +131,8 @@ fn read_chunks(file: [u8]) -> Chunks {
   chunks
 }
 
-fn Chunks.can_take_palette(self) -> Bool { @palette.is_empty() and @compressed.is_empty() }
-
-fn Chunks.can_take_transparency(self, size: Size) -> Bool {
-  fits_palette = @header.color_type is not :indexed or size <= @palette.size / 3
-  fits_palette and @transparency.is_empty() and @compressed.is_empty()
+fn Chunks.has_room_for_alphas(self, count: Size) -> Bool {
+  @header.color_type is not :indexed or count <= @palette.size / 3
 }
 
 // Returns the chunk's kind and its body.
