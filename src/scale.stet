@@ -8,7 +8,28 @@ pub fn resized(source: Plane, width: Side, height: Side) -> Plane {
   if source.width == width and source.height == height { return source }
   columns = spans(source.width, width)
   rows = spans(source.height, height)
-  Plane.filled_by(width, height, (x, y) => average(source, columns[x], rows[y]))
+
+  // A side that's enlarged repeats its spans. Averaging each just once keeps the work in proportion
+  // to the pixels, even where the other side shrinks, and so has long spans.
+  var pixels = List.filled(width * height, Pixel(0))
+  for y, row in rows {
+    start = y * width
+    if y > 0 and row == rows[y - 1] {
+      pixels.copy_items(start - width, start, width)
+      continue
+    }
+
+    for x, column in columns {
+      is_repeat = x > 0 and column == columns[x - 1]
+      pixels[start + x] = if is_repeat {
+        pixels[start + x - 1]
+      } else {
+        average(source, column, row)
+      }
+    }
+  }
+
+  Plane { width, height, pixels }
 }
 
 // The run of old pixels that a new one covers along one side, and how much of each it covers.
