@@ -51,6 +51,12 @@ test "a forged index is refused" {
   ])) fails :unsafe_name
 }
 
+test "a name may be as long as a path, but no longer" {
+  longest = [entry("a".repeat(4096))]
+  expect read(write(longest)).entries == longest
+  expect read(write([entry("a".repeat(each(4097, 1_000_000)))])) fails :bad_index
+}
+
 // Makes a file with any catalog, one record and a correct checksum.
 fn with_catalog(catalog: [u8]) -> List<u8> {
   var file = concat([magic, [version]])
