@@ -26,6 +26,9 @@ const magic = "ICLD"
 // Any change to how a body is modeled needs a new version.
 const version = 1
 
+// Linux opens no path of more bytes than this.
+pub const max_name_size = 4096
+
 pub table Invalid | message: Str {
   not_a_resource  | "it isn't an icon resource"
   unknown_version | "it's from another version of this program"
@@ -44,6 +47,9 @@ pub type Resource { pub readonly entries: List<Entry>, pub readonly depths: List
 
   // No name leads out of the folder that it's unpacked in.
   claim every entry in @entries { stays_inside(entry.name) }
+
+  // However well the catalog deflates, a name can't cost more to show or to save than a real one.
+  claim every entry in @entries { entry.name.size <= max_name_size }
 
   // No two pictures have the same name.
   claim every at in 0..@entries.size {
