@@ -34,4 +34,5 @@
   interrupted, only some icons may be there, and running it again finishes the job.
 - A resource with any damaged icon can't be unpacked, but `get` still gives the icons that don't
   descend from that one. `list` reads only the index, so it doesn't notice a damaged icon.
+- An icon's name has at most 4,096 bytes, and a resource with a longer one is refused as damaged.
 - A resource of another version is refused. The models' constants are part of the format.

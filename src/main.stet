@@ -106,6 +106,7 @@ fn read_png_files(folder: Path, out: Path) -> List<(Text, List<u8>)> {
       fail WouldOverwrite { name: entry.name }
     }
 
+    if entry.name.size > resource.max_name_size { fail io.error(entry.path, :invalid) }
     files.push((entry.name, io.read(entry.path)))
   }
 

@@ -141,6 +141,7 @@ pub fn read(file: [u8]) -> Resource fails Invalid {
   if not file.starts_with(magic) { fail Invalid.not_a_resource }
   entries = read_entries(file) catch cursor.Error(_) { fail Invalid.wrong_size }
   for at, entry in entries {
+    if entry.name.size > max_name_size { fail Invalid.bad_index }
     if not is_safe_name(entry.name) { fail Invalid.unsafe_name }
     if at > 0 and entries[at - 1].name >= entry.name { fail Invalid.bad_index }
     if entry.body.size < codec.min_body_size(entry.shape) { fail Invalid.bad_index }
