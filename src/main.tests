@@ -85,6 +85,14 @@ test "pack says what it skipped, and what it saved" with scenarios {
   })
 }
 
+test "a skipped file's name can't hide or add a message" with scenarios {
+  with_icons(() => {
+    write_file("none/a\u{1b}[8m\nb", "")
+    expect run_command("pack none r").stderr.lines()
+      == [`ladder: skipped a\x1b[8m\x0ab, which isn't a PNG file`, "ladder: none has no PNG files"]
+  })
+}
+
 test "each mistake has its message and exit code" with scenarios {
   with_resource(() => {
     expect run_command("get r b.png o") == refusal(1, "r has no icon named b.png")
