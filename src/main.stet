@@ -98,7 +98,7 @@ fn read_png_files(folder: Path, out: Path) -> List<(Text, List<u8>)> {
     is_png = entry.name.lower_ascii().ends_with(".png")
     found = if is_png { io.stat(entry.path) } else { none }
     if found is not some(stat) or stat.kind is not :file {
-      io.print_error("ladder: skipped {entry.name}, which isn't a PNG file")
+      Log.line("ladder: skipped {system.unquoted_line(entry.name)}, which isn't a PNG file")
       continue
     }
 
