@@ -3,6 +3,7 @@ import cli
 import io
 import parallel
 import system
+import ./codec
 import ./ladder
 import ./listing
 import ./picture { Icon }
@@ -130,6 +131,7 @@ fn icons_in(files: [(Text, List<u8>)]) -> List<Icon> {
 fn unpack(file: cli.File, folder: cli.File) {
   // Nothing is written until every icon has been decoded and checked.
   claim before io.Folder.open_or_create(_) { ladder.unpack returned _ }
+  claim before ladder.unpack(packed) { last open(file) returned opened and packed == opened }
 
   // Every write goes through the folder that was named, and a Folder's calls can't leave it.
   claim before io.Folder.open_or_create(path) { path == folder.path() }
@@ -179,11 +181,16 @@ fn get(file: cli.File, name: Str, out: cli.File) {
   claim before save(to, contents) {
     to == out
       and io.is_same_file(file.path(), out.path()) returned false
-      and last ladder.extract(_, name) returned some(found)
+      and last open(file) returned packed
+      and last ladder.extract(packed, name) returned some(found)
       and contents == png.encode(found)
   }
 
   claim if succeeds { save returned _ }
+
+  // It decodes nothing but the icon and its ancestors.
+  claim never uses codec.decode except [ladder.extract]
+  claim before ladder.extract(_, wanted) { wanted == name }
 
   if io.is_same_file(file.path(), out.path()) { fail WouldOverwrite { name: file.text() } }
   picture = ladder.extract(open(file), name)
@@ -192,9 +199,19 @@ fn get(file: cli.File, name: Str, out: cli.File) {
   save(out, png.encode(picture))
 }
 
-fn save(out: cli.File, contents: [u8]) { io.save_or_print(out.path(), add => add(contents)) }
+fn save(out: cli.File, contents: [u8]) {
+  claim never uses files except [io.save_or_print]
+  claim before io.save_or_print(path, _) { path == out.path() }
+  claim if succeeds { io.save_or_print returned _ }
+
+  io.save_or_print(out.path(), add => add(contents))
+}
 
 fn open(file: cli.File) -> Resource {
+  claim if succeeds {
+    any io.read(path, _) returned whole { path == file.path() and resource.read(whole) == result }
+  }
+
   contents = io.read(file.path())
   resource.read(contents) catch e { fail BadInput { message: "{file.text()}: {e.message}" } }
 }

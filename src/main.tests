@@ -117,6 +117,18 @@ test "a damaged resource writes no icons" with scenarios {
   })
 }
 
+test "get gives an icon whose ancestors are whole, whatever else is damaged" with scenarios {
+  with_icons(() => {
+    expect run_command("pack in r --links 0").exit_code == 0
+    var file = read_file_bytes("r") else []
+    file[file.size - 4] ^= 0xff
+    write_file("r", file)
+    expect run_command("get r 4/a.png one.png") == CommandResult {}
+    expect run_command("get r 8.PNG one.png") == refusal(1, "8.PNG is damaged in the resource")
+    expect picture_in("one.png") == icon(4)
+  })
+}
+
 test "unpack replaces files of the same names, and leaves others alone" with scenarios {
   with_resource(() => {
     write_file("out/4/a.png", "old")
