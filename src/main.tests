@@ -158,6 +158,21 @@ test "whatever fails, the resource is the old one or the new one" with scenarios
   })
 }
 
+test "whatever fails, unpacking again finishes the job, and what it reports done lasts"
+    with scenarios {
+  with_resource(() => {
+    write_file("out/4/a.png", "old")
+    write_file("out/4/b.png", "other")
+    var is_done = false
+    simulate(() => { is_done = run_command("unpack r out").exit_code == 0 })
+    if not is_done { expect run_command("unpack r out") == CommandResult {} }
+
+    scenarios.power_loss()
+    for wanted in ladder_of_icons() { expect picture_in("out/{wanted.name}") == wanted.picture }
+    expect read_file("out/4/b.png") == "other"
+  })
+}
+
 test "a resource can be read while it's packed again" with scenarios {
   with_resource(() => check_concurrent("pack in r --links 0", "get r 4/a.png one.png"))
 }
