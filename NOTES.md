@@ -7,7 +7,16 @@
   as 32 to 24, so any ratio is allowed, and is worked out in integers. A whole factor then repeats
   each pixel, or averages each block.
 - **Which links are candidates?** Measuring every pair takes too long for thousands of pictures, so
-  each picture is tried against those that look most like it. `--links` says how many.
+  each picture is tried against those that look most like it. `--links` says how many. Exact
+  copies count, so many aliases of an icon crowd out its other themes. With eight of each, the demo
+  packs 41% larger than with `--links 100`. The alternative is to count a set of copies as one.
+- **Does "storing it alone" mean by this coder, or as its PNG file?** It's taken as this coder. Noise
+  or a repeating texture can cost more than its PNG. Keeping the PNG then would need a new format.
+- **Should a picture's size have a limit?** The spec gives none, so any that PNG allows is accepted.
+  But then a forged resource of 1 KB can take 2.6 GB to decode, and a larger one can use up the
+  memory. A limit such as 16,384 a side would curb that, and refuse some valid files.
+- **Should `unpack` write only names that end in .png?** `pack` stores no others, but a forged
+  resource can name any file inside the folder, such as .git/config, and `unpack` replaces it.
 
 ## Rules that must always hold
 1. I get every channel of every pixel back exactly, even the color under a transparent pixel.
@@ -27,11 +36,12 @@
   fails if there are none, or if one is invalid or animated.
 - A PNG whose palette or transparency is repeated or out of place is invalid, and so is one with
   more alphas than palette entries. Readers disagree on what its pixels are.
-- A link to a PNG file inside the folder is packed as a copy. A link to a folder is skipped, and a
-  .png link that leads out of the folder is an error.
+- A link to a PNG file inside the folder is packed as a copy. A link to a folder or to nothing is
+  skipped, and a .png link that leads out of the folder is an error.
 - The same pictures, names and `--links` give the same file, on any number of cores.
 - `unpack` replaces files of the same names, leaves others alone, and follows no link. If it's
-  interrupted, only some icons may be there, and running it again finishes the job.
+  interrupted, only some icons may be there, and running it again finishes the job. Until then,
+  a power cut may have left some of those files empty or incomplete.
 - A resource with any damaged icon can't be unpacked, but `get` still gives the icons that don't
   descend from that one. `list` reads only the index, so it doesn't notice a damaged icon.
 - An icon's name has at most 4,096 bytes, and a resource with a longer one is refused as damaged.

@@ -25,8 +25,12 @@ that can't be read or written.
 | GNOME's Adwaita, 4,847 pictures | 5,228,707 | 2,031,873 | 1,252,813 | 4.7 s | 0.6 s |
 
 Sizes are in bytes, and times are on four cores. All the pictures are held in memory, and packing
-takes about 10 bytes a pixel. The worst case is pure noise, which grows by 2% and takes one core
-about 4 s a megapixel for each link.
+takes about 10 bytes a pixel. These cost more:
+- Pure noise grows by 2%. For each link, it takes 4 more bytes a pixel, and one core about 4 s a
+  megapixel.
+- A link reads all of its parent. So one picture that's 4,096 pixels square adds 10 s to packing a
+  thousand small ones, if they all try it.
+- A picture that's one row high takes about 160 bytes a pixel.
 
 ## How it works
 1. **Candidates** are picked by thumbnail: larger and smaller pictures that look alike, and those of
@@ -54,16 +58,17 @@ with its CRC-32. That catches accidents, but not a forger.
 **Proved.**
 - A file that `pack` writes has the size of its icons' costs, plus an amount that depends only on
   their names, dimensions and bit depths.
-- Reading a PNG file or a resource's index never panics, whatever its bytes are.
+- Reading a PNG file or a resource's index never panics, whatever its bytes are. It can still run
+  out of memory, since both are deflated.
 - A resource that's accepted has no cycle, no missing parent, no name twice, and no name that starts
-  with `/` or has a `..` part, even if it was forged.
+  with `/`, has a `..` part or is over 4,096 bytes, even if it was forged.
 - `get` decodes only the icon and its ancestors, so damage to other icons' bodies doesn't stop it.
   It gives the same picture as `unpack`.
 - `unpack` doesn't open its folder until all the icons have been decoded. If it succeeds, it has
   saved each one under its own name. It writes only through that folder, and relies on Stet's
   library to follow no link out of it.
 - `pack` and `get` save only to the file that you named, and `get` first makes sure that it isn't
-  the resource.
+  the resource. That the last step hands all the bytes to Stet's library is only tested.
 
 **Only tested.**
 - PNG files are read exactly. Every color type, depth and filter, interlaced or not, is compared
@@ -76,4 +81,5 @@ with its CRC-32. That catches accidents, but not a forger.
 - A damaged body is refused without a panic. A small valid file can still stand for a huge picture,
   at up to 16,384 pixels a byte, and so use up the memory.
 - `pack` and `unpack` don't overwrite their input, even through a link, and a crash during `pack`
-  leaves the old resource or the new one.
+  leaves the old resource or the new one. After a crash during `unpack`, running it again finishes
+  the job, and once it has succeeded the icons survive a power cut.

@@ -9,7 +9,7 @@ import ./picture { Picture, Plane, Shape }
 import ./range_coder { Coder, Decoder, Encoder, certain }
 import ./scale
 
-// A body is padded to this, so that a few bytes can't ask a decoder for gigabytes.
+// A body is padded to this, so that a file's size limits how many pixels it can ask a decoder for.
 const max_pixels_per_byte = 1 << 14
 
 pub fn min_body_size(shape: Shape) -> Size { shape.width * shape.height / max_pixels_per_byte }
