@@ -3,8 +3,9 @@ import server/scenarios {
   CommandResult, check_all_or_nothing, check_concurrent, read_file, read_file_bytes, run_command,
   write_file,
 }
-import ./picture { Picture }
+import ./picture { Picture, Shape }
 import ./plain_png { Recipe, formats }
+import ./resource { Entry }
 import ./samples { icon }
 
 fn ladder_of_icons() -> List<Icon> {
@@ -114,6 +115,42 @@ test "a damaged resource writes no icons" with scenarios {
     write_file("r", file)
     expect run_command("unpack r out") == refusal(1, "8.PNG is damaged in the resource")
     expect read_file_bytes("out/4/a.png") is none
+  })
+}
+
+// A transparent picture needs no body.
+fn blank(name: Str, parent: Size? = none) -> Entry {
+  shape = Shape { width: 10, height: 10, is_deep: false }
+  Entry { name, shape, parent, checksum: 0x4622_0d0c, body: [] }
+}
+
+test "a resource is refused if any name doesn't end in .png" with scenarios {
+  names = each([".git/config", "a.png"], ["a.png", "b.png/run.sh"])
+  scenarios.run(main, autostart: false, () => {
+    write_file("r", resource.write(names.map(name => blank(name))))
+    write_file("project/.git/config", "kept")
+    for command in ["unpack r project", "get r a.png out", "list r"] {
+      expect run_command(command) == refusal(1, `r: a name in it doesn't end in ".png"`)
+    }
+
+    expect read_file("project/.git/config") == "kept"
+    expect read_file_bytes("project/a.png") is none and read_file_bytes("out") is none
+  })
+}
+
+test "a name may end in .png in any case of letters, and be nothing more" with scenarios {
+  shape = Shape { width: 10, height: 3, is_deep: false }
+  low = Entry { ..blank("b/c.Png"), shape, checksum: 0x395d_7a27 }
+  scenarios.run(main, autostart: false, () => {
+    write_file("r", resource.write([blank(".png"), blank("A.PNG", 0), low]))
+    expect run_command("list r").stdout.lines() == [
+      "bytes   size  icon     predicted from",
+      "    6  10x10  .png     -",
+      "    6  10x10    A.PNG  .png",
+      "    6   10x3  b/c.Png  -",
+    ]
+    expect run_command("unpack r out") == CommandResult {}
+    expect [".png", "A.PNG", "b/c.Png"].all(name => picture_in("out/{name}") is not none)
   })
 }
 
