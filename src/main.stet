@@ -145,6 +145,9 @@ fn unpack(file: cli.File, folder: cli.File) {
     io.Folder.sync_tree,
   ]
 
+  // Whoever made the resource, only a file whose name ends in .png is created or replaced.
+  claim before io.Folder.save(_, name, _, _, _) { name.lower_ascii().ends_with(".png") }
+
   // Each icon in turn is saved under its own name, and none is left out.
   claim before io.Folder.save(_, name, saved, _, _) {
     any ladder.unpack returned all {
