@@ -15,8 +15,6 @@
 - **Should a picture's size have a limit?** The spec gives none, so any that PNG allows is accepted.
   But then a forged resource of 1 KB can take 2.6 GB to decode, and a larger one can use up the
   memory. A limit such as 16,384 a side would curb that, and refuse some valid files.
-- **Should `unpack` write only names that end in .png?** `pack` stores no others, but a forged
-  resource can name any file inside the folder, such as .git/config, and `unpack` replaces it.
 
 ## Rules that must always hold
 1. I get every channel of every pixel back exactly, even the color under a transparent pixel.
@@ -26,6 +24,8 @@
 5. To get one icon, only it and its ancestors are decoded.
 6. A damaged file gives me an error, never a wrong picture or a crash.
 7. Unpacking writes nothing outside the folder that I named, and no command overwrites its input.
+8. Unpacking never creates or replaces a file whose name doesn't end in .png, whoever made the
+   resource.
 
 ## Other rules
 - An icon's cost is all the bytes that it adds to the file, apart from its name and dimensions: its
@@ -44,5 +44,7 @@
   a power cut may have left some of those files empty or incomplete.
 - A resource with any damaged icon can't be unpacked, but `get` still gives the icons that don't
   descend from that one. `list` reads only the index, so it doesn't notice a damaged icon.
+- `unpack`, `get` and `list` refuse a resource in which any name doesn't end in .png, in any case.
+  They exit with 1, and write nothing.
 - An icon's name has at most 4,096 bytes, and a resource with a longer one is refused as damaged.
 - A resource of another version is refused. The models' constants are part of the format.

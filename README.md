@@ -65,8 +65,9 @@ with its CRC-32. That catches accidents, but not a forger.
 - `get` decodes only the icon and its ancestors, so damage to other icons' bodies doesn't stop it.
   It gives the same picture as `unpack`.
 - `unpack` doesn't open its folder until all the icons have been decoded. If it succeeds, it has
-  saved each one under its own name. It writes only through that folder, and relies on Stet's
-  library to follow no link out of it.
+  saved each one under its own name. It saves to no name that doesn't end in .png, even from a
+  forged resource. It writes only through that folder, and relies on Stet's library to follow no
+  link. The library saves by way of a hidden file, which a crash can leave until the next `unpack`.
 - `pack` and `get` save only to the file that you named, and `get` first makes sure that it isn't
   the resource. That the last step hands all the bytes to Stet's library is only tested.
 

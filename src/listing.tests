@@ -8,18 +8,18 @@ fn entry(name: Str, side: picture.Side, parent: Size?, body_size: Size) -> Entry
 
 test "each picture is shown below its parent" {
   entries = [
-    entry("a", 16, 3, 4),
-    entry("b", 8, none, 0),
-    entry("c", 16, 0, 1),
-    entry("d", 32, none, 100),
-    entry("e", 24, 3, 9),
+    entry("a.png", 16, 3, 4),
+    entry("b.png", 8, none, 0),
+    entry("c.png", 16, 0, 1),
+    entry("d.png", 32, none, 100),
+    entry("e.png", 24, 3, 9),
   ]
   expect text(resource.read(resource.write(entries))).lines() == [
-    "bytes   size  icon   predicted from",
-    "    6    8x8  b      -",
-    "  106  32x32  d      -",
-    "   10  16x16    a    d",
-    "    7  16x16      c  a",
-    "   15  24x24    e    d",
+    "bytes   size  icon       predicted from",
+    "    6    8x8  b.png      -",
+    "  106  32x32  d.png      -",
+    "   10  16x16    a.png    d.png",
+    "    7  16x16      c.png  a.png",
+    "   15  24x24    e.png    d.png",
   ]
 }

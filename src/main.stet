@@ -96,8 +96,7 @@ fn read_png_files(folder: Path, out: Path) -> List<(Text, List<u8>)> {
   var files = List<(Text, List<u8>)>()
   for entry in io.walk(folder, _ => true) {
     if entry.stat.kind is :folder { continue }
-    is_png = entry.name.lower_ascii().ends_with(".png")
-    found = if is_png { io.stat(entry.path) } else { none }
+    found = if resource.is_png_name(entry.name) { io.stat(entry.path) } else { none }
     if found is not some(stat) or stat.kind is not :file {
       Log.line("ladder: skipped {system.unquoted_line(entry.name)}, which isn't a PNG file")
       continue

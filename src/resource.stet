@@ -35,6 +35,7 @@ pub table Invalid | message: Str {
   wrong_size      | "it's cut short, or has extra bytes"
   bad_index       | "its index is damaged"
   unsafe_name     | "a name in it isn't a plain relative path"
+  not_png_name    | `a name in it doesn't end in ".png"`
   bad_parents     | "its dependencies form a cycle, or lead to a missing picture"
 }
 
@@ -47,6 +48,9 @@ pub type Resource { pub readonly entries: List<Entry>, pub readonly depths: List
 
   // No name leads out of the folder that it's unpacked in.
   claim every entry in @entries { stays_inside(entry.name) }
+
+  // No name is that of another kind of file, which unpacking would replace.
+  claim every entry in @entries { is_png_name(entry.name) }
 
   // However well the catalog deflates, a name can't cost more to show or to save than a real one.
   claim every entry in @entries { entry.name.size <= max_name_size }
@@ -141,6 +145,7 @@ pub fn read(file: [u8]) -> Resource fails Invalid {
   if not file.starts_with(magic) { fail Invalid.not_a_resource }
   entries = read_entries(file) catch cursor.Error(_) { fail Invalid.wrong_size }
   for at, entry in entries {
+    if not is_png_name(entry.name) { fail Invalid.not_png_name }
     if entry.name.size > max_name_size { fail Invalid.bad_index }
     if not is_safe_name(entry.name) { fail Invalid.unsafe_name }
     if at > 0 and entries[at - 1].name >= entry.name { fail Invalid.bad_index }
@@ -151,7 +156,8 @@ pub fn read(file: [u8]) -> Resource fails Invalid {
   Resource { entries, depths }
 }
 
-fn read_entries(file: [u8]) -> List<Entry> {
+// The entries as they're listed, before `read` has checked their names and parents.
+pub fn read_entries(file: [u8]) -> List<Entry> {
   var input = cursor.new(file)
   _ = input.bytes(magic.size)
   if input.u8() != version { fail Invalid.unknown_version }
@@ -192,6 +198,8 @@ fn read_catalog(deflated: [u8], file_size: Size) -> List<(Text, Shape)> {
 
   lines
 }
+
+pub fn is_png_name(name: Str) -> Bool { name.lower_ascii().ends_with(".png") }
 
 fn is_safe_name(name: Str) -> Bool {
   name.split('/').all(part => part != "" and part != "." and part != "..")

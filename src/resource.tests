@@ -26,7 +26,7 @@ test "names that share more than 255 bytes read back" {
 
 test "the file's size changes by just a picture's cost" (parent: u16?, body: List<u8>) {
   position = parent.map(number => Size(number))
-  growth = write([entry("a", position, body)]).size - write([entry("a")]).size
+  growth = write([entry("a.png", position, body)]).size - write([entry("a.png")]).size
   expect growth == cost(position, body.size) - cost(none, 0)
 }
 
@@ -42,19 +42,24 @@ test "a file that's cut short or too long, or whose index has changed, is refuse
 }
 
 test "a forged index is refused" {
-  expect read(write([entry("a", 1), entry("b", 0)])) fails :bad_parents
-  expect read(write([entry("a", 1)])) fails :bad_parents
-  expect read(write([entry("a"), entry("a")])) fails :bad_index
-  expect read(write([entry("a", side: 100_000)])) fails :bad_index
+  expect read(write([entry("a.png", 1), entry("b.png", 0)])) fails :bad_parents
+  expect read(write([entry("a.png", 1)])) fails :bad_parents
+  expect read(write([entry("a.png"), entry("a.png")])) fails :bad_index
+  expect read(write([entry("a.png", side: 100_000)])) fails :bad_index
   expect read(write([
-    entry(each("", "/a", "../a", "a/../../b", "a//b", "./a", "a/")),
+    entry(each("/a.png", "../a.png", "a/../../b.png", "a//b.png", "./a.png")),
   ])) fails :unsafe_name
 }
 
+test "a name that only comes close to ending in .png is refused" {
+  name = each("", "a/", "png", "apng", "a.pn", "a.png/", "a.png ", "a.png\n", "a.png.sh", "a.pnɡ")
+  expect read(write([entry(name)])) fails :not_png_name
+}
+
 test "a name may be as long as a path, but no longer" {
-  longest = [entry("a".repeat(4096))]
+  longest = [entry(".png".pad_start(4096, 'a'))]
   expect read(write(longest)).entries == longest
-  expect read(write([entry("a".repeat(each(4097, 1_000_000)))])) fails :bad_index
+  expect read(write([entry(".png".pad_start(each(4097, 1_000_000), 'a'))])) fails :bad_index
 }
 
 // Makes a file with any catalog, one record and a correct checksum.
@@ -67,14 +72,14 @@ fn with_catalog(catalog: [u8]) -> List<u8> {
 }
 
 test "a forged catalog is refused" {
-  expect read(with_catalog([0, 'a', 0, 2, 2, 0])).entries == [entry("a")]
+  expect read(with_catalog(concat([[0], "a.png", [0, 2, 2, 0]]))).entries == [entry("a.png")]
   forgeries: List<List<u8>> = [
-    [1, 'a', 0, 2, 2, 0],                          // There's no earlier name to share a byte with.
-    [0, 0xff, 0, 2, 2, 0],                         // The name isn't UTF-8.
-    [0, 'a', 0, 0, 2, 0],                          // The width is 0.
-    [0, 'a', 0, 2, 0x80, 0x80, 0x80, 0x80, 8, 0],  // The height is 2^31.
-    [0, 'a', 0, 2, 2, 2],                          // There's no such depth.
-    [0, 'a', 0, 2, 2],                             // The line is cut short.
+    concat([[1], "a.png", [0, 2, 2, 0]]),                          // There's no name to share with.
+    concat([[0, 0xff], ".png", [0, 2, 2, 0]]),                     // The name isn't UTF-8.
+    concat([[0], "a.png", [0, 0, 2, 0]]),                          // The width is 0.
+    concat([[0], "a.png", [0, 2, 0x80, 0x80, 0x80, 0x80, 8, 0]]),  // The height is 2^31.
+    concat([[0], "a.png", [0, 2, 2, 2]]),                          // There's no such depth.
+    concat([[0], "a.png", [0, 2, 2]]),                             // The line is cut short.
   ]
   expect read(with_catalog(each(forgeries))) fails :bad_index
 }

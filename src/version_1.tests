@@ -16,10 +16,16 @@ test "a file that version 1 wrote still decodes" {
 }
 
 test "each kind of link that version 1 wrote still decodes" {
-  packed = resource.read(links)
-  parents = packed.entries.map(entry => entry.parent.map(at => packed.entries[at].name))
+  entries = resource.read_entries(links)
+  expect entries.map(entry => entry.name) == kept_links().map(kept => kept.icon.name)
+  parents = entries.map(entry => entry.parent.map(at => entries[at].name))
   expect parents == kept_links().map(kept => kept.parent)
-  expect ladder.unpack(packed) == kept_links().map(kept => kept.icon)
+
+  // Its names don't end in .png, so `resource.read` would refuse them.
+  icons = named(kept_links().map(kept => kept.icon.picture))
+  renamed =
+    List.filled_by(entries.size, at => resource.Entry { ..entries[at], name: icons[at].name })
+  expect ladder.unpack(resource.read(resource.write(renamed))) == icons
 }
 
 data Kept { icon: Icon, parent: Text? }

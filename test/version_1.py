@@ -3,17 +3,35 @@
 import hashlib
 import os
 import pathlib
+import re
 import subprocess
 import sys
+import zlib
 
 sys.dont_write_bytecode = True
+from forge import NUMBER, index, number_of
 from pixels import tree
 
 KEPT = pathlib.Path(__file__).resolve().parent / "version_1"
 
+
+def with_png_names(file):
+    """Returns the same shapes, records and bodies, under names that the commands accept."""
+    size = re.match(b"ICLD\1(%s)" % NUMBER, file)
+    end = size.end() + number_of(size[1])
+    catalog = zlib.decompress(file[size.end():end], -15)
+    shapes = re.findall(b"(?s).[^\0]*\0(%s)(%s)(.)" % (NUMBER, NUMBER), catalog)
+    records = re.match(b"(?s)(%s%s....){%d}" % (NUMBER, NUMBER, len(shapes)), file[end:])[0]
+    lines = [(f"{at:02}.png", *map(number_of, shape)) for at, shape in enumerate(shapes)]
+    return index(lines, records) + file[end + len(records) + 4:]
+
+
+pathlib.Path("links.ladder").write_bytes(with_png_names((KEPT / "links.ladder").read_bytes()))
+
 # An unoptimized build wrote the first two, so the two builds have to agree on every float.
-for name in ("small", "links", "demo"):
-    subprocess.run([os.environ["PROGRAM"], "unpack", KEPT / f"{name}.ladder", name], check=True)
+for file in (KEPT / "small.ladder", pathlib.Path("links.ladder"), KEPT / "demo.ladder"):
+    subprocess.run([os.environ["PROGRAM"], "unpack", file, file.stem], check=True)
+assert len(tree("links")) == 28
 
 # `pack` wrote this one, from the demo at 16, 22, 24, 32, 48, 64, 128 and 256 pixels. The digest was
 # taken from the files that it was given.
