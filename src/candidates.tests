@@ -1,15 +1,26 @@
 import ./picture { Picture }
-import ./samples { Sketch, Theme, icon, named }
+import ./samples { Alias, Sketch, Theme, icon, named }
 
-test "each picture gets as many other pictures as were asked for" (
+test "each picture gets as many different pictures as were asked for, besides any copy of itself" (
   sketches: List<Sketch>,
+  aliases: List<Alias>,
   asked: u8,
 ) {
   count = Size(asked % 12)
-  for child, parents in parents_to_try(named(sketches.map(sketch => sketch.picture())), count) {
-    expect parents.size == min(count, sketches.size - 1) and Set.of(parents).size == parents.size
-    expect parents.all(parent => parent < sketches.size and parent != child)
+  pictures = sketches.map(sketch => sketch.picture()) + aliases.map(alias => alias.picture())
+  for child, parents in parents_to_try(named(pictures), count) {
+    expect parents.all(parent => parent < pictures.size and parent != child)
+    others = parents.map(parent => pictures[parent]).filter(other => other != pictures[child])
+    expect others.size == min(count, count_different(pictures) - 1)
+    expect count_different(others) == others.size
+    expect parents.size - others.size == Int(count > 0 and pictures[..child].has(pictures[child]))
   }
+}
+
+fn count_different(pictures: [Picture]) -> Size {
+  var different = List<Picture>()
+  for each_picture in pictures { different.push_unique(each_picture) }
+  different.size
 }
 
 test "among other icons, an icon's own sizes and themes come first" {

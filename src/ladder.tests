@@ -1,6 +1,8 @@
-import ./samples { Sketch, icon, named }
+import ./scale
+import ./samples { Alias, Sketch, icon, named }
 
 type Sketches = List<Sketch> where it.size <= 5
+type Aliases = List<Alias> where it.size <= 8
 
 fn family() -> List<Icon> {
   named([icon(12), icon(12, :dark), icon(24), icon(24, :dark), icon(12, :light, 3)])
@@ -40,6 +42,30 @@ test "no other tree gives a smaller file" {
   }
 
   expect sizes.size == 125 and sizes.min() == resource.write(entries).size
+}
+
+fn size_from_every_pair(icons: [Icon]) -> Size {
+  all = List.filled_by(icons.size, at => Size(at))
+  (entries, _) = choose(icons, all.map(child => all.filter(parent => parent != child)))
+  resource.write(entries).size
+}
+
+test "with aliases, every name comes back, and no links or all of them mean what they say" (
+  aliases: Aliases,
+  link_count: u8,
+) {
+  icons = named(aliases.map(alias => alias.picture()))
+  expect unpack(resource.read(pack(icons, link_count % 5).file)) == icons
+  expect resource.read(pack(icons, 0).file).entries.all(entry => entry.parent is none)
+  expect pack(icons, icons.size).file.size == size_from_every_pair(icons)
+}
+
+// A parent's number takes a second byte from position 127 on. So the last picture costs less as an
+// enlargement of the first than as a copy of its neighbor.
+test "an alias is stored from another picture where that's cheaper than from its copy" {
+  enlarged = Picture { plane: scale.resized(icon(1).plane, 2, 2) }
+  icons = named(List.filled(127, icon(1)) + [enlarged, enlarged])
+  expect resource.read(pack(icons, icons.size).file).entries[128].parent == 0
 }
 
 fn failure_of<T>(work: fn() -> T fails Damaged) -> Damaged? {

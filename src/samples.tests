@@ -22,6 +22,26 @@ pub fn Sketch.picture(self) -> Picture {
   Picture { plane, low_bytes: if @is_deep { noise(@width, @height, @seed).pixels } else { none } }
 }
 
+// How a picture may differ from another, though it looks the same.
+pub type Twist = exact_copy | transposed | other_depth | hidden_color | low_byte
+
+// One of a few pictures, so that a list of these is full of copies and near copies.
+pub data Alias { design: u8, twist: Twist }
+
+pub fn Alias.picture(self) -> Picture {
+  var plane = noise(2 + @design % 2, 1, @design % 4)
+  plane.pixels[0] = 0
+  var changed = copy plane.pixels
+  changed[0] = 1
+  match @twist {
+    :exact_copy => Picture { plane }
+    :transposed => Picture { plane: Plane { ..plane, width: plane.height, height: plane.width } }
+    :other_depth => Picture { plane, low_bytes: plane.pixels }
+    :hidden_color => Picture { plane: Plane { ..plane, pixels: changed } }
+    :low_byte => Picture { plane, low_bytes: changed }
+  }
+}
+
 pub fn noise(width: Side, height: Side, seed: u8) -> Plane {
   var rng = random.new(seed)
   Plane.filled_by(width, height, (_, _) => u32(rng.below(1 << 32)))

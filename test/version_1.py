@@ -40,3 +40,7 @@ for path, (header, rows) in sorted(icons.items()):
     digest.update(bytes(path) + header + rows)
 assert len(icons) == 144
 assert digest.hexdigest() == "c61b8be1971b95876b44286c5ecb519b8b0b156d59719b8c33e4f7bfaf05c832"
+
+# It has no copies, so counting those as one changes none of its links.
+subprocess.run([os.environ["PROGRAM"], "pack", "demo", "again.ladder"], check=True)
+assert pathlib.Path("again.ladder").read_bytes() == (KEPT / "demo.ladder").read_bytes()
