@@ -7,9 +7,7 @@
   as 32 to 24, so any ratio is allowed, and is worked out in integers. A whole factor then repeats
   each pixel, or averages each block.
 - **Which links are candidates?** Measuring every pair takes too long for thousands of pictures, so
-  each picture is tried against those that look most like it. `--links` says how many. Exact
-  copies count, so many aliases of an icon crowd out its other themes. With eight of each, the demo
-  packs 41% larger than with `--links 100`. The alternative is to count a set of copies as one.
+  each picture is tried against those that look most like it. `--links` says how many.
 - **Does "storing it alone" mean by this coder, or as its PNG file?** It's taken as this coder. Noise
   or a repeating texture can cost more than its PNG. Keeping the PNG then would need a new format.
 - **Should a picture's size have a limit?** The spec gives none, so any that PNG allows is accepted.
@@ -17,7 +15,8 @@
   memory. A limit such as 16,384 a side would curb that, and refuse some valid files.
 
 ## Rules that must always hold
-1. I get every channel of every pixel back exactly, even the color under a transparent pixel.
+1. I get every channel of every pixel back exactly, even the color under a transparent pixel, and
+   under each of a picture's names.
 2. No icon depends on itself, directly or through others.
 3. No other choice among the candidate links would cost less in total.
 4. No icon costs more than it would if it were stored alone.
@@ -38,6 +37,13 @@
   more alphas than palette entries. Readers disagree on what its pixels are.
 - A link to a PNG file inside the folder is packed as a copy. A link to a folder or to nothing is
   skipped, and a .png link that leads out of the folder is an error.
+- Pictures with the same dimensions, bit depth and pixels are copies, whatever their files' bytes
+  are, and count as one candidate. The depth is the one that comes back, 8 or 16.
+- With `--links N`, a picture is tried from N that differ from it and from each other, or from all
+  if there are fewer. Of a set of copies, the first by name is the one that's tried as a parent, and
+  the rest are also tried from it, which doesn't use up one of their N.
+- `--links 0` stores every picture alone, even a copy, and an N as large as the set gives the
+  cheapest of all trees.
 - The same pictures, names and `--links` give the same file, on any number of cores.
 - `unpack` replaces files of the same names, leaves others alone, and follows no link. If it's
   interrupted, only some icons may be there, and running it again finishes the job. Until then,

@@ -12,9 +12,10 @@ predicts each picture from another, and stores only how it differs.
     ./ladder unpack tmp/icons.ladder tmp/restored
 
 `pack` takes the PNG files in and below a folder, however they're named. It tries each one alone and
-from the 8 others that look most like it. `--links N` changes that number, and one as large as the
-set tries every pair. What comes back is an RGBA PNG with the same name and pixels, but none of the
-original's other chunks, such as a color profile.
+from the 8 others that look most like it. Exact copies of a picture count as one, and may also be
+stored from the first of them. `--links N` changes that number, and one as large as the set gives
+the cheapest of all trees. What comes back is an RGBA PNG with the same name and pixels, but none of
+the original's other chunks, such as a color profile.
 
 The exit code is 1 for a damaged input or an unknown icon, and 2 for a wrong command line or a file
 that can't be read or written.
@@ -22,7 +23,8 @@ that can't be read or written.
 | Set | As PNG | Each alone | Packed | `pack` | `unpack` |
 |-|-:|-:|-:|-:|-:|
 | The demo, 108 pictures | 89,596 | 37,092 | 12,789 | 0.2 s | 0.1 s |
-| GNOME's Adwaita, 4,847 pictures | 5,228,707 | 2,031,873 | 1,252,813 | 4.7 s | 0.6 s |
+| The demo with 8 copies of each, 972 pictures | 806,364 | 331,622 | 19,915 | 0.6 s | 0.2 s |
+| GNOME's Adwaita, 4,847 pictures | 5,228,707 | 2,031,873 | 1,250,796 | 4.7 s | 0.6 s |
 
 Sizes are in bytes, and times are on four cores. All the pictures are held in memory, and packing
 takes about 10 bytes a pixel. These cost more:
@@ -49,7 +51,8 @@ that no file is saved without those checks, and that they mean all this of the s
 - It decodes to exactly the names and pixels that were read, whether by `unpack` or by `get`.
   Finding, reading and writing the PNG files are only tested.
 - Its dependencies have no cycle, and no other tree of the candidate links would cost less
-  (src/cost_rules.stet). Picking the candidates is only tested.
+  (src/cost_rules.stet). Picking the candidates is only tested, and so is that counting copies as
+  one loses no cheaper tree.
 - No icon costs more in it than that icon would if it were coded alone.
 
 **Checked on every `get` and `unpack`.** The index, and each picture that's decoded, is compared

@@ -31,10 +31,29 @@ const turns: [Kind; 8] = [
 
 data Match { distance: Int, picture: Size }
 
-// Returns `count` possible parents for each picture, or all the others if there aren't that many.
+// Returns each picture's possible parents: `count` that differ from it and from each other, or all
+// of those if there aren't that many. Unless `count` is 0, a copy also gets its original.
+//
+// The original is the first of a set of copies, and the only one that's offered as a parent. No
+// cheaper tree is lost by that, since it predicts as well as the rest, and its number is no longer.
 pub fn parents_to_try(icons: [Icon], count: Size) -> List<List<Size>> {
-  likenesses = parallel.map(icons, icon => likeness_of(icon.picture.plane))
-  parallel.filled_by(icons.size, child => take_turns(nearest(likenesses, child, count), count))
+  sets = sets_of_copies(icons)
+  likenesses = parallel.map(sets, copies => likeness_of(icons[copies[0]].picture.plane))
+  picked = parallel.filled_by(sets.size, own => take_turns(nearest(likenesses, own, count), count))
+  var to_try = List.filled(icons.size, List<Size>())
+  for own, copies in sets {
+    for child in copies {
+      if count > 0 and child != copies[0] { to_try[child].push(copies[0]) }
+      for other in picked[own] { to_try[child].push(sets[other][0]) }
+    }
+  }
+
+  to_try
+}
+
+// Groups the positions of equal pictures. Both the sets and their members keep the icons' order.
+fn sets_of_copies(icons: [Icon]) -> List<List<Size>> {
+  List.filled_by(icons.size, at => Size(at)).group_by(at => icons[at].picture).values()
 }
 
 fn likeness_of(plane: Plane) -> Likeness {
