@@ -5,7 +5,7 @@
 import ./canvas { Canvas }
 import ./flat { Flats }
 import ./model { Model }
-import ./picture { Picture, Plane, Shape }
+import ./picture { Picture, Plane, Shape, is_within_limits }
 import ./range_coder { Coder, Decoder, Encoder, certain }
 import ./scale
 
@@ -30,6 +30,8 @@ pub fn encode(picture: Picture, parent: read Picture?) -> List<u8> {
 
 // Any bytes decode to some picture of that shape, so it's for the caller to notice damage.
 pub fn decode(body: [u8], shape: Shape, parent: read Picture?) -> Picture {
+  proved require is_within_limits(shape.width, shape.height)
+
   var decoder = Decoder(body), canvas = Canvas.blank(shape.width, shape.height)
   code_plane(edit decoder, edit canvas, guide_for(shape, parent))
   plane = canvas.plane()

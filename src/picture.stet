@@ -28,6 +28,10 @@ pub data Icon { name: Text, picture: Picture }
 // All that a decoder has to be told about a picture. A deep one has 16 bits to a channel.
 pub data Shape { width: Side, height: Side, is_deep: Bool }
 
+pub spec fn is_within_limits(width: Int, height: Int) -> Bool {
+  width <= 16_384 and height <= 16_384 and width * height <= 16_777_216
+}
+
 pub fn Picture.shape(self) -> Shape {
   Shape { width: @plane.width, height: @plane.height, is_deep: @low_bytes is not none }
 }

@@ -4,7 +4,7 @@ part proofs/png
 import crc
 import cursor
 import gzip
-import ./picture { Picture, Pixel, Plane, Side, rgba, sample }
+import ./picture { Picture, Pixel, Plane, Side, is_within_limits, rgba, sample }
 
 pub table Unreadable | message: Str {
   not_png            | "it isn't a PNG file"
@@ -44,6 +44,9 @@ data Pass { left: Int, top: Int, step_x: Int, step_y: Int }
 
 pub fn decode(file: [u8]) -> Picture fails Unreadable {
   claim never panics
+
+  // A picture that's too large is refused before its pixels are inflated.
+  claim before inflate(input) { is_within_limits(input.header.width, input.header.height) }
 
   chunks = read_chunks(file) catch cursor.Error(_) { fail Unreadable.truncated }
   header = chunks.header
