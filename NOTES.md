@@ -10,9 +10,6 @@
   each picture is tried against those that look most like it. `--links` says how many.
 - **Does "storing it alone" mean by this coder, or as its PNG file?** It's taken as this coder. Noise
   or a repeating texture can cost more than its PNG. Keeping the PNG then would need a new format.
-- **Should a picture's size have a limit?** The spec gives none, so any that PNG allows is accepted.
-  But then a forged resource of 1 KB can take 2.6 GB to decode, and a larger one can use up the
-  memory. A limit such as 16,384 a side would curb that, and refuse some valid files.
 
 ## Rules that must always hold
 1. I get every channel of every pixel back exactly, even the color under a transparent pixel, and
@@ -25,6 +22,8 @@
 7. Unpacking writes nothing outside the folder that I named, and no command overwrites its input.
 8. Unpacking never creates or replaces a file whose name doesn't end in .png, whoever made the
    resource.
+9. No command decodes a picture over the limits, and no damaged or forged body of one within them
+   crashes it.
 
 ## Other rules
 - An icon's cost is all the bytes that it adds to the file, apart from its name and dimensions: its
@@ -52,5 +51,10 @@
   descend from that one. `list` reads only the index, so it doesn't notice a damaged icon.
 - `unpack`, `get` and `list` refuse a resource in which any name doesn't end in .png, in any case.
   They exit with 1, and write nothing.
+- `pack` refuses a PNG that's over README.md's limits by its stated dimensions, before it inflates
+  any pixels. It names the file, and leaves any old resource as it was.
+- `unpack`, `get` and `list` refuse a resource that lists such a picture, even an old resource, and
+  even if `get` asks for another icon. They decode nothing and write nothing. Like `pack`, they exit
+  with 1, say that the picture is "too large", and give the limits.
 - An icon's name has at most 4,096 bytes, and a resource with a longer one is refused as damaged.
 - A resource of another version is refused. The models' constants are part of the format.

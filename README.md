@@ -17,13 +17,17 @@ stored from the first of them. `--links N` changes that number, and one as large
 the cheapest of all trees. What comes back is an RGBA PNG with the same name and pixels, but none of
 the original's other chunks, such as a color profile.
 
-The exit code is 1 for a damaged input or an unknown icon, and 2 for a wrong command line or a file
-that can't be read or written.
+A picture may have at most 16,384 pixels a side, and 16,777,216 in all, as 4096x4096 and 16384x1024
+do. Every command refuses a larger one. The number of pictures has no limit, so many large pictures,
+or a forged catalog, can still take much memory.
+
+The exit code is 1 for a damaged or refused input or an unknown icon, and 2 for a wrong command line
+or a file that can't be read or written.
 
 | Set | As PNG | Each alone | Packed | `pack` | `unpack` |
 |-|-:|-:|-:|-:|-:|
 | The demo, 108 pictures | 89,596 | 37,092 | 12,789 | 0.2 s | 0.1 s |
-| The demo with 8 copies of each, 972 pictures | 806,364 | 331,622 | 19,915 | 0.6 s | 0.2 s |
+| The demo with 8 copies of each, 972 pictures | 806,364 | 331,622 | 19,915 | 0.6 s | 0.1 s |
 | GNOME's Adwaita, 4,847 pictures | 5,228,707 | 2,031,873 | 1,250,796 | 4.7 s | 0.6 s |
 
 Sizes are in bytes, and times are on four cores. All the pictures are held in memory, and packing
@@ -32,7 +36,6 @@ takes about 10 bytes a pixel. These cost more:
   megapixel.
 - A link reads all of its parent. So one picture that's 4,096 pixels square adds 10 s to packing a
   thousand small ones, if they all try it.
-- A picture that's one row high takes about 160 bytes a pixel.
 
 ## How it works
 1. **Candidates** are picked by thumbnail: larger and smaller pictures that look alike, and those of
@@ -63,6 +66,7 @@ with its CRC-32. That catches accidents, but not a forger.
   their names, dimensions and bit depths.
 - Reading a PNG file or a resource's index never panics, whatever its bytes are. It can still run
   out of memory, since both are deflated.
+- No picture that's over the limits is decoded, from a resource or from a PNG file.
 - A resource that's accepted has no cycle, no missing parent, no name twice, and no name that starts
   with `/`, has a `..` part or is over 4,096 bytes, even if it was forged.
 - `get` decodes only the icon and its ancestors, so damage to other icons' bodies doesn't stop it.
@@ -82,8 +86,8 @@ with its CRC-32. That catches accidents, but not a forger.
 - Files that version 1 wrote still decode. Those in test/version_1 have 176 pictures, from 1 to 300
   pixels wide, with steps such as 32 to 24, themes and 16-bit channels.
 - The scaler agrees with a plain version, and the search with trying every tree.
-- A damaged body is refused without a panic. A small valid file can still stand for a huge picture,
-  at up to 16,384 pixels a byte, and so use up the memory.
+- A damaged body is refused without a panic. A small valid file can still stand for many large
+  pictures, at up to 16,384 pixels a byte, and so use up the memory.
 - `pack` and `unpack` don't overwrite their input, even through a link, and a crash during `pack`
   leaves the old resource or the new one. After a crash during `unpack`, running it again finishes
   the job, and once it has succeeded the icons survive a power cut.

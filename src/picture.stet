@@ -10,12 +10,19 @@ pub const green = 1
 pub const blue = 2
 pub const alpha = 3
 
-// A width or a height. The range is PNG's.
-pub type Side = Int where 1 <= it < 1 << 31
+// No icon is larger than this, and a picture that was could use up the memory.
+const max_side = 16_384
+pub const max_pixels = 16_777_216
+
+pub const too_large: Text = "too large: the limits are {max_side.with_commas()} pixels a side, "
+  + "and {max_pixels.with_commas()} in all"
+
+// A width or a height.
+pub type Side = Int where 1 <= it <= max_side
 
 // Pixels with 8 bits to a channel, row by row from the top.
 pub data Plane { width: Side, height: Side, pixels: List<Pixel> }
-  where pixels.size == width * height
+  where pixels.size == width * height and width * height <= max_pixels
 
 // A picture with 16 bits to a channel has each channel's high byte in `plane`, and its low byte at
 // the same place in `low_bytes`.
@@ -26,7 +33,14 @@ pub data Picture { plane: Plane, low_bytes: List<Pixel>? = none }
 pub data Icon { name: Text, picture: Picture }
 
 // All that a decoder has to be told about a picture. A deep one has 16 bits to a channel.
-pub data Shape { width: Side, height: Side, is_deep: Bool }
+pub data Shape { width: Side, height: Side, is_deep: Bool } where width * height <= max_pixels
+
+// This takes the dimensions that a file states, whatever they are.
+pub fn is_too_large(width: u64, height: u64) -> Bool {
+  claim result == not is_within_limits(width, height)
+
+  width > max_side or height > max_side or width * height > max_pixels
+}
 
 pub spec fn is_within_limits(width: Int, height: Int) -> Bool {
   width <= 16_384 and height <= 16_384 and width * height <= 16_777_216

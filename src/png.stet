@@ -4,15 +4,16 @@ part proofs/png
 import crc
 import cursor
 import gzip
-import ./picture { Picture, Pixel, Plane, Side, is_within_limits, rgba, sample }
+import ./picture { Picture, Pixel, Plane, Side, is_too_large, is_within_limits, rgba, sample }
 
-pub table Unreadable | message: Str {
+pub table Unreadable | message: Text {
   not_png            | "it isn't a PNG file"
   truncated          | "the PNG file is cut short"
   bad_checksum       | "a checksum in the PNG file is wrong"
   bad_header         | "the PNG file's header is invalid"
   bad_chunk          | "the PNG file has an invalid or unknown chunk"
   bad_pixels         | "the PNG file's pixel data is invalid"
+  too_large          | "the picture is {picture.too_large}"
   animated           | "it's an animation, and only its first frame could be kept"
 }
 
@@ -30,6 +31,7 @@ table ColorType | code: u8 | channels: Int | min_depth: Int | max_depth: Int {
 type Depth = Int where it == 1 or it == 2 or it == 4 or it == 8 or it == 16
 
 data Header { width: Side, height: Side, depth: Depth, color_type: ColorType, is_interlaced: Bool }
+  where width * height <= picture.max_pixels
 
 // The chunks that decide the pixels.
 data Chunks { header: Header, palette: [u8], transparency: [u8], compressed: List<u8> }
@@ -152,9 +154,11 @@ fn parse_header(body: [u8]) -> Header? {
   color_type = try ColorType.all.first_where(candidate => candidate.code == code)
   is_allowed = color_type.min_depth <= depth <= color_type.max_depth
   if not is_allowed or interlace > 1 { return none }
+  (width, height) = (body.load_be32(0), body.load_be32(4))
+  if is_too_large(width, height) { fail Unreadable.too_large }
   Header {
-    width: try Side.of(body.load_be32(0)),
-    height: try Side.of(body.load_be32(4)),
+    width: try Side.of(width),
+    height: try Side.of(height),
     depth: try Depth.of(depth),
     color_type,
     is_interlaced: interlace == 1,
@@ -184,14 +188,14 @@ fn inflate(chunks: Chunks) -> List<u8> {
   }
 
   header = chunks.header
-  var total = i128(0)
+  var size = 0
   for done, pass in header.passes() {
-    invariant total == data_size(header, header.passes()[..done]) and 0 <= total <= done * (1 << 70)
+    invariant size == data_size(header, header.passes()[..done]) and 0 <= size <= done * (1 << 32)
 
-    total += i128(header.lines(pass)) * (1 + header.row_size(pass))
+    prove 0 <= header.lines(pass) <= 1 << 14 and 0 <= header.row_size(pass) <= 1 << 17
+    size += header.lines(pass) * (1 + header.row_size(pass))
   }
 
-  size = Size.of(total) else fail Unreadable.bad_pixels
   rows = gzip.decompress(chunks.compressed, max_output: size, format: :zlib) catch _ {
     fail Unreadable.bad_pixels
   }

@@ -183,8 +183,9 @@ test "chunks are accepted in just the orders that the standard allows" {
 }
 
 test "a huge size with no data behind it is refused" {
-  side = each(u32(100_000), 0x7fff_ffff)
-  expect decode(file_of((side, side), 16, 6, [0, 0])) fails :bad_pixels
+  side = each(u32(4097), 65_536, 100_000, 0x7fff_ffff, 0xffff_ffff)
+  expect decode(file_of((side, side), 16, 6, [0, 0])) fails :too_large
+  expect decode(file_of((4096, 4096), 16, 6, [0, 0])) fails :bad_pixels
 }
 
 test "a file that's cut short or changed anywhere is refused" {

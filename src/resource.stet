@@ -19,7 +19,7 @@ import gzip
 import leb128
 import ./ancestry
 import ./codec
-import ./picture { Shape, Side }
+import ./picture { Shape, Side, is_too_large }
 
 const magic = "ICLD"
 
@@ -29,13 +29,14 @@ const version = 1
 // Linux opens no path of more bytes than this.
 pub const max_name_size = 4096
 
-pub table Invalid | message: Str {
+pub table Invalid | message: Text {
   not_a_resource  | "it isn't an icon resource"
   unknown_version | "it's from another version of this program"
   wrong_size      | "it's cut short, or has extra bytes"
   bad_index       | "its index is damaged"
   unsafe_name     | "a name in it isn't a plain relative path"
   not_png_name    | `a name in it doesn't end in ".png"`
+  too_large       | "a picture in it is {picture.too_large}"
   bad_parents     | "its dependencies form a cycle, or lead to a missing picture"
 }
 
@@ -188,8 +189,10 @@ fn read_catalog(deflated: [u8], file_size: Size) -> List<(Text, Shape)> {
     if shared > name.size or lines.size >= file_size { fail Invalid.bad_index }
     name.truncate(shared)
     name.extend(input.bytes_until(0))
-    width = Side.of(input.varint_size()) else fail Invalid.bad_index
-    height = Side.of(input.varint_size()) else fail Invalid.bad_index
+    (stated_width, stated_height) = (input.varint(), input.varint())
+    if is_too_large(stated_width, stated_height) { fail Invalid.too_large }
+    width = Side.of(stated_width) else fail Invalid.bad_index
+    height = Side.of(stated_height) else fail Invalid.bad_index
     depth = input.u8()
     if depth > 1 { fail Invalid.bad_index }
     text = name.utf8() else fail Invalid.bad_index

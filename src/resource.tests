@@ -45,7 +45,7 @@ test "a forged index is refused" {
   expect read(write([entry("a.png", 1), entry("b.png", 0)])) fails :bad_parents
   expect read(write([entry("a.png", 1)])) fails :bad_parents
   expect read(write([entry("a.png"), entry("a.png")])) fails :bad_index
-  expect read(write([entry("a.png", side: 100_000)])) fails :bad_index
+  expect read(write([entry("a.png", side: 4096)])) fails :bad_index
   expect read(write([
     entry(each("/a.png", "../a.png", "a/../../b.png", "a//b.png", "./a.png")),
   ])) fails :unsafe_name
@@ -74,14 +74,20 @@ fn with_catalog(catalog: [u8]) -> List<u8> {
 test "a forged catalog is refused" {
   expect read(with_catalog(concat([[0], "a.png", [0, 2, 2, 0]]))).entries == [entry("a.png")]
   forgeries: List<List<u8>> = [
-    concat([[1], "a.png", [0, 2, 2, 0]]),                          // There's no name to share with.
-    concat([[0, 0xff], ".png", [0, 2, 2, 0]]),                     // The name isn't UTF-8.
-    concat([[0], "a.png", [0, 0, 2, 0]]),                          // The width is 0.
-    concat([[0], "a.png", [0, 2, 0x80, 0x80, 0x80, 0x80, 8, 0]]),  // The height is 2^31.
-    concat([[0], "a.png", [0, 2, 2, 2]]),                          // There's no such depth.
-    concat([[0], "a.png", [0, 2, 2]]),                             // The line is cut short.
+    concat([[1], "a.png", [0, 2, 2, 0]]),       // There's no name to share with.
+    concat([[0, 0xff], ".png", [0, 2, 2, 0]]),  // The name isn't UTF-8.
+    concat([[0], "a.png", [0, 0, 2, 0]]),       // The width is 0.
+    concat([[0], "a.png", [0, 2, 2, 2]]),       // There's no such depth.
+    concat([[0], "a.png", [0, 2, 2]]),          // The line is cut short.
   ]
   expect read(with_catalog(each(forgeries))) fails :bad_index
+}
+
+test "a picture that's over the limits is refused as that, however far over it is" {
+  side = each(u64(16_385), 100_000, 1 << 31, 1 << 32, u64.max_value())
+  var catalog = concat([[0], "a.png", [0]])
+  for number in each([side, 2], [2, side], [side, side]) { leb128.put(edit catalog, number) }
+  expect read(with_catalog(catalog + [0])) fails :too_large
 }
 
 test "a file of another version is refused as that" {

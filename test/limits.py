@@ -1,13 +1,18 @@
 #!/usr/bin/env python3
-"""Gives each command pictures that are over the limits on size."""
+"""Gives each command pictures that are at the limits on size, and over them."""
 import os
 import pathlib
 import resource
+import struct
 import subprocess
 import sys
+import zlib
 
 sys.dont_write_bytecode = True
+sys.path.insert(0, str(pathlib.Path(__file__).resolve().parent.parent / "demo"))
+from draw_icons import chunk
 from forge import index, leb128
+from pixels import pixels
 
 TOO_LARGE = "too large: the limits are 16,384 pixels a side, and 16,777,216 in all"
 
@@ -25,13 +30,54 @@ def forge(*pictures):
     pathlib.Path("forged").write_bytes(index(lines, records) + b"".join(bodies))
 
 
+def save_black(path, width, height):
+    """It has one bit to a pixel, so even a huge one is quick to make."""
+    header = struct.pack(">IIBBBBB", width, height, 1, 0, 0, 0, 0)
+    stream, row = zlib.compressobj(), bytes(1 + (width + 7) // 8)
+    data = b"".join(stream.compress(row) for _ in range(height)) + stream.flush()
+    os.makedirs(os.path.dirname(path), exist_ok=True)
+    pathlib.Path(path).write_bytes(
+        b"\x89PNG\r\n\x1a\n" + chunk(b"IHDR", header) + chunk(b"IDAT", data) + chunk(b"IEND", b""))
+
+
 def peak_megabytes():
     """The most memory that any command has taken so far."""
     unit = 1 if sys.platform == "darwin" else 1024
     return resource.getrusage(resource.RUSAGE_CHILDREN).ru_maxrss * unit / 1e6
 
 
-forge(("a.png", 16_777_216, 1, b"\xff" * 1024))
-result = run("get", "forged", "a.png", "out")
-assert peak_megabytes() < 60, peak_megabytes()
-assert result == (1, "", f"ladder: forged: a picture in it is {TOO_LARGE}\n"), result
+def expect_refusals():
+    for command in (["get", "forged", "a.png", "out"], ["unpack", "forged", "out"], ["list", "forged"]):
+        result = run(*command)
+        assert peak_megabytes() < 60, peak_megabytes()
+        assert result == (1, "", f"ladder: forged: a picture in it is {TOO_LARGE}\n"), result
+        assert not os.path.exists("out")
+
+
+pathlib.Path("r").write_text("old")
+for width, height in ((16_777_216, 1), (1, 16_385), (16_385, 1), (16_406, 1), (4097, 4096), (16_384, 16_384)):
+    body = b"\xff" * (width * height // 16_384)
+    forge(("a.png", width, height, body))
+    expect_refusals()
+    forge(("a.png", 10, 10, b""), ("other.png", width, height, body))
+    expect_refusals()
+
+    save_black("icons/a.png", width, height)
+    assert run("pack", "icons", "r") == (1, "", f"ladder: a.png: the picture is {TOO_LARGE}\n")
+    assert peak_megabytes() < 60 and pathlib.Path("r").read_text() == "old"
+
+forge(("tall.png", 1, 16_384, b"\0"), ("wide.png", 16_384, 1, b"\0"))
+assert run("list", "forged") == (0, """\
+bytes     size  icon      predicted from
+    7  1x16384  tall.png  -
+    7  16384x1  wide.png  -
+""", "")
+
+# The largest pictures come back, and a forged body for one is just damage.
+for width, height in ((4096, 4096), (16_384, 1024)):
+    save_black("icons/a.png", width, height)
+    assert run("pack", "icons", "r")[0] == 0 and run("get", "r", "a.png", "a.png") == (0, "", "")
+    assert pixels(pathlib.Path("a.png"))[1] == (b"\0" + b"\0\0\0\xff" * width) * height
+
+    forge(("a.png", width, height, b"\xff" * 1024))
+    assert run("get", "forged", "a.png", "out") == (1, "", "ladder: a.png is damaged in the resource\n")
