@@ -67,6 +67,8 @@ with its CRC-32. That catches accidents, but not a forger.
 - Reading a PNG file or a resource's index never panics, whatever its bytes are. It can still run
   out of memory, since both are deflated.
 - No picture that's over the limits is decoded, from a resource or from a PNG file.
+- Decoding a picture never panics, whatever its body and its parent's pixels are. That `unpack`
+  decodes each parent before its children, and that writing a PNG never panics, are only tested.
 - A resource that's accepted has no cycle, no missing parent, no name twice, and no name that starts
   with `/`, has a `..` part or is over 4,096 bytes, even if it was forged.
 - `get` decodes only the icon and its ancestors, so damage to other icons' bodies doesn't stop it.
@@ -86,8 +88,8 @@ with its CRC-32. That catches accidents, but not a forger.
 - Files that version 1 wrote still decode. Those in test/version_1 have 176 pictures, from 1 to 300
   pixels wide, with steps such as 32 to 24, themes and 16-bit channels.
 - The scaler agrees with a plain version, and the search with trying every tree.
-- A damaged body is refused without a panic. A small valid file can still stand for many large
-  pictures, at up to 16,384 pixels a byte, and so use up the memory.
+- Pictures at the limits come back, and larger ones are refused in little memory. A small valid file
+  can still stand for many large pictures, at up to 16,384 pixels a byte, and so use up the memory.
 - `pack` and `unpack` don't overwrite their input, even through a link, and a crash during `pack`
   leaves the old resource or the new one. After a crash during `unpack`, running it again finishes
   the job, and once it has succeeded the icons survive a power cut.

@@ -1,9 +1,11 @@
 // A plane with a transparent margin, so that every pixel has neighbors on all sides.
-import ./picture { Pixel, Plane, Side }
+import ./picture { Pixel, Plane, Side, is_within_limits }
 
 const margin = 2
 
 pub type Canvas { pub readonly width: Side, pub readonly height: Side, pixels: List<Pixel> }
+  claim is_within_limits(@width, @height)
+  claim @pixels.size == (@width + 2 * margin) * (@height + 2 * margin)
 
 // The neighbors that come before a pixel, and so are known when it's decoded.
 pub data Behind {
@@ -28,6 +30,8 @@ pub data View {
 }
 
 pub fn Canvas.blank(width: Side, height: Side) -> Canvas {
+  proved require is_within_limits(width, height)
+
   Canvas { width, height, pixels: List.filled((width + 2 * margin) * (height + 2 * margin), 0) }
 }
 

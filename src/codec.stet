@@ -31,6 +31,8 @@ pub fn encode(picture: Picture, parent: read Picture?) -> List<u8> {
 // Any bytes decode to some picture of that shape, so it's for the caller to notice damage.
 pub fn decode(body: [u8], shape: Shape, parent: read Picture?) -> Picture {
   proved require is_within_limits(shape.width, shape.height)
+  claim never panics
+  claim result.shape() == shape
 
   var decoder = Decoder(body), canvas = Canvas.blank(shape.width, shape.height)
   code_plane(edit decoder, edit canvas, guide_for(shape, parent))
@@ -60,6 +62,10 @@ fn low_guide_for(high: Plane, parent: read Picture?) -> Canvas {
 
 // An encoder writes the canvas's pixels, and a decoder replaces them with those that it reads.
 fn code_plane<C: Coder>(edit coder: C, edit canvas: Canvas, guide: Canvas) {
+  proved require guide.width == canvas.width and guide.height == canvas.height
+  claim never panics
+  claim canvas.width == guide.width and canvas.height == guide.height
+
   // A plane that's just its guide takes this one bit, which is coded as no bytes.
   if coder.code(canvas == guide, certain / 16) {
     canvas = guide
@@ -68,7 +74,11 @@ fn code_plane<C: Coder>(edit coder: C, edit canvas: Canvas, guide: Canvas) {
 
   var model = Model(canvas.width, canvas.height), flats = Flats()
   for y in 0..canvas.height {
+    invariant model.width() == canvas.width and flats.has_seen_at_most(y * canvas.width)
+
     for x in 0..canvas.width {
+      invariant model.width() == canvas.width and flats.has_seen_at_most(y * canvas.width + x)
+
       pixel = flats.code(edit coder, canvas, guide, x, y) else {
         model.code(edit coder, canvas.pixel(x, y), canvas.view(guide, x, y))
       }

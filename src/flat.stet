@@ -8,8 +8,13 @@ import ./range_coder { Coder, certain }
 data Tally { repeats: Size = 12, total: Size = 13 }
 
 pub type Flats { tallies: [Tally; 64] = [Tally {}; 64] }
+  claim every tally in @tallies { tally.repeats < tally.total }
 
 pub fn Flats.new() -> Flats { Flats {} }
+
+pub spec fn Flats.has_seen_at_most(self, pixel_count: Int) -> Bool {
+  every tally in @tallies { tally.total <= 13 + 3 * pixel_count }
+}
 
 // If the pixel's neighbors are all alike, codes whether it's the same as them, and returns it if
 // so. A decoder ignores what the canvas has at that place.
@@ -21,6 +26,11 @@ pub inline fn Flats.code<C: Coder>(
   x: Size,
   y: Size,
 ) -> Pixel? {
+  proved require guide.width == canvas.width and guide.height == canvas.height
+  proved require x < canvas.width, y < canvas.height, @has_seen_at_most(y * canvas.width + x)
+  claim never panics
+  claim @has_seen_at_most(y * canvas.width + x + 1)
+
   (left, here) = (canvas.pixel(x - 1, y), guide.pixel(x, y))
   differences = (left ^ canvas.pixel(x - 2, y))
     | (left ^ canvas.pixel(x - 1, y - 1))

@@ -38,6 +38,9 @@ pub type Forecaster {
   // The value that last went with the pixel's earlier colors, or failing those, with the guide.
   memory: [u8; 1 << memory_bits] = [0; 1 << memory_bits],
 }
+  claim every trace in @traces { -100 <= trace.y <= Size.largest() }
+
+pub spec fn Forecaster.width(self) -> Int { @traces.size - 2 }
 
 pub fn Forecaster.new(channel: Channel, width: Side) -> Forecaster {
   Forecaster { channel, traces: List.filled(width + 2, Trace {}) }
@@ -51,6 +54,10 @@ pub simd fn Forecaster.code<C: Coder>(
   view: View,
   edit progress: Progress,
 ) {
+  require view.x + 2 < @traces.size
+  claim never panics
+  claim @width() == (old self).width()
+
   channel = @channel
   reading = clues.read(view, channel, progress.earlier)
   estimate = reading.base + @regression.predict(reading.clues)

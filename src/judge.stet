@@ -26,6 +26,8 @@ pub inline fn Judge.code<n, C: Coder>(
   aspects: [Int; n],
   hunch: F32,
 ) -> Bool {
+  proved require every aspect in aspects { 0 <= aspect < aspect_size }
+
   var log_odds = hunch
   for k in 0..n { log_odds += @weights[k][aspects[k]].log_odds }
   chance = odds.chance_of(log_odds)
@@ -42,8 +44,16 @@ pub inline fn Judge.code<n, C: Coder>(
 
 // Packs flags into a number, for an aspect.
 pub inline fn bits_of<n>(flags: [Bool; n]) -> Int {
+  require n <= 8
+  claim 0 <= result < 1 << n
+
   var bits = 0
-  for flag in flags { bits = 2 * bits + Int(flag) }
+  for at, flag in flags {
+    invariant 0 <= bits < 1 << at
+
+    bits = 2 * bits + Int(flag)
+  }
+
   bits
 }
 

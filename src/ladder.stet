@@ -203,6 +203,8 @@ fn decode_child(packed: Resource, at: Int, pictures: [Picture?]) -> Picture fail
 
 // Decodes one icon, and no others but its ancestors. Returns none if there's no such name.
 pub fn extract(packed: Resource, name: Str) -> Picture? fails Damaged {
+  claim never panics
+
   // It gives what `unpack` would, and no damage stops it but that to the icon or an ancestor.
   claim every at, entry in packed.entries {
     if entry.name == name {
@@ -250,6 +252,7 @@ pub spec fn needs_body(packed: Resource, at: Int, body: [u8]) -> Bool {
 }
 
 fn decode(entry: Entry, parent: read Picture?) -> Picture fails Damaged {
+  claim never panics
   claim if succeeds { checksum(result) == entry.checksum }
 
   picture = codec.decode(entry.body, entry.shape, parent)

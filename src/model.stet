@@ -7,8 +7,14 @@ import ./range_coder { Coder }
 import ./recall { Recall }
 
 pub type Model { alphas: Recall, colors: Recall, forecasters: List<Forecaster> }
+  claim @colors.width() == @alphas.width() and @forecasters.size == 4
+  claim every forecaster in @forecasters { forecaster.width() == @alphas.width() }
+
+pub spec fn Model.width(self) -> Int { @alphas.width() }
 
 pub fn Model.new(width: Side, height: Side) -> Model {
+  claim result.width() == width
+
   Model {
     alphas: Recall(:alpha, width, height),
     colors: Recall(:color, width, height),
@@ -18,6 +24,10 @@ pub fn Model.new(width: Side, height: Side) -> Model {
 
 // Codes `actual` and returns it. A decoder ignores `actual`, and returns the pixel that it reads.
 pub fn Model.code<C: Coder>(edit self, edit coder: C, actual: Pixel, view: View) -> Pixel {
+  proved require view.x < @width()
+  claim never panics
+  claim @width() == (old self).width()
+
   shown = @alphas.code(edit coder, actual, view, 0, (edit same) => {
     var progress = Progress { earlier: Earlier {} }
     @forecasters[alpha].code(edit same, actual, view, edit progress)

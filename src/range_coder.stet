@@ -94,7 +94,7 @@ pub Decoder is Coder {
 
 fn Decoder.read_byte(edit self) {
   @offset = (@offset <<% 8) | u32(@input.get(@at) else 0)
-  @at += 1
+  if @at < @input.size { @at += 1 }
 }
 
 fn true_part(range: u32, chance: Chance) -> u32 {

@@ -53,6 +53,10 @@ pub type Recall {
   // Which sources were right at the last pixel in each column. Column x is at x + 1.
   were_right: List<Sources>,
 }
+  claim 1 <= @slot_bits <= max_slot_bits and @slots.size == memory_count << @slot_bits
+  claim every slot in @slots { slot.streak <= max_streak }
+
+pub spec fn Recall.width(self) -> Int { @were_right.size - 1 }
 
 pub fn Recall.new(part: Part, width: Side, height: Side) -> Recall {
   slot_bits = min(u64(width * height).bit_width(), max_slot_bits)
@@ -75,6 +79,9 @@ pub inline fn Recall.code<C: Coder>(
   opacity: u8,
   spell_out: fn(edit C) -> Pixel,
 ) -> Pixel {
+  proved require view.x < @width()
+  claim @width() == (old self).width()
+
   mask = @part.mask
   (guide, left, above) = (view.guide_here & mask, view.own.left & mask, view.own.above & mask)
   (above_left, above_right) = (view.own.above_left & mask, view.own.above_right & mask)
@@ -105,7 +112,13 @@ pub inline fn Recall.code<C: Coder>(
   (right_at_left, right_above) = (@were_right[view.x], @were_right[view.x + 1])
   var found: Pixel? = none, misses = 0
   while untried != 0 and found is none {
+    invariant untried < 1 << source_count
+      and 0 <= misses
+      and misses + untried.count_ones() <= source_count
+    invariant every streak in streaks { 0 <= streak <= max_streak }
+
     first = untried.trailing_zeros()
+    prove first < source_count and misses < source_count
     guess = guesses[first]
     backers = sources_of(guess, guesses) & untried
     untried &= ~backers
@@ -165,6 +178,9 @@ inline fn sources_of(value: Pixel, guesses: [Pixel; source_count]) -> Sources {
 }
 
 inline fn Recall.slot_for(self, memory: Int, key: u32) -> Int {
+  proved require 0 <= memory < memory_count
+  claim 0 <= result < @slots.size
+
   (memory << @slot_bits) + (mix(key, 0) >> (32 - @slot_bits))
 }
 

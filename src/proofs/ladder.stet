@@ -61,6 +61,11 @@ proof fn plan_is_a_tree(
       == cost_from(icons, child, plan.parents.get(child) else none)
   }
 
+  sum_same(
+    range_list(0, links.size),
+    child => tree.chosen(links, choices, child).cost,
+    child => cost_from(icons, child, plan.parents.get(child) else none),
+  )
   prove tree.total_cost(links, other.choices) == plan_cost(plan, icons)
 }
 
