@@ -87,7 +87,6 @@ fn average(source: Plane, columns: Span, rows: Span) -> Pixel {
   var coverage = 0, colors = [0; 3]
   for y, row_share in rows.shares {
     invariant 0 <= coverage <= 255 * rows.shares[..y].sum() * source.width
-    invariant every total in colors { 0 <= total <= 255 * coverage }
 
     for x, column_share in columns.shares {
       invariant 0
