@@ -1,15 +1,7 @@
 # Notes
 
 ## Open questions about the spec
-- **Is a picture more than its pixels?** The spec promises every channel of every pixel, so that is
-  what's kept, with the file's name. A PNG's other chunks (text, gamma, color profile) are dropped.
-- **Does "integer scaling" mean whole factors, or integer arithmetic?** Real ladders have steps such
-  as 32 to 24, so any ratio is allowed, and is worked out in integers. A whole factor then repeats
-  each pixel, or averages each block.
-- **Which links are candidates?** Measuring every pair takes too long for thousands of pictures, so
-  each picture is tried against those that look most like it. `--links` says how many.
-- **Does "storing it alone" mean by this coder, or as its PNG file?** It's taken as this coder. Noise
-  or a repeating texture can cost more than its PNG. Keeping the PNG then would need a new format.
+None.
 
 ## Rules that must always hold
 1. I get every channel of every pixel back exactly, even the color under a transparent pixel, and
@@ -26,6 +18,12 @@
    crashes it.
 
 ## Other rules
+- A picture is its pixels and its name. A PNG's other chunks (text, gamma, color profile) are
+  dropped.
+- Scaling is at any ratio, in integer arithmetic. A whole factor repeats each pixel, or averages
+  each block.
+- "Alone" means by this coder, and not as its PNG file. Noise or a repeating texture can cost more
+  than its PNG.
 - An icon's cost is all the bytes that it adds to the file, apart from its name and dimensions: its
   body, the body's size, its parent's number and its checksum.
 - A PNG with 16-bit channels comes back with 16, and any other with 8. Gray and palette files come
@@ -36,6 +34,7 @@
   more alphas than palette entries. Readers disagree on what its pixels are.
 - A link to a PNG file inside the folder is packed as a copy. A link to a folder or to nothing is
   skipped, and a .png link that leads out of the folder is an error.
+- A picture's candidates are those that look most like it, and there are eight by default.
 - Pictures with the same dimensions, bit depth and pixels are copies, whatever their files' bytes
   are, and count as one candidate. The depth is the one that comes back, 8 or 16.
 - With `--links N`, a picture is tried from N that differ from it and from each other, or from all
