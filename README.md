@@ -12,9 +12,9 @@ predicts each picture from another, and stores only how it differs.
     ./ladder unpack tmp/icons.ladder tmp/restored
 
 `pack` takes the PNG files in and below a folder, however they're named. It tries each one alone and
-from the 8 others that look most like it. Exact copies of a picture count as one, and may also be
-stored from the first of them. `--links N` changes that number, and one as large as the set gives
-the cheapest of all trees. What comes back is an RGBA PNG with the same name and pixels, but none of
+from the 8 others that look most like it. `--links N` changes that number, and one as large as the
+set gives the cheapest of all trees. Exact copies of a picture count as one, and may also be stored
+from the first of them. What comes back is an RGBA PNG with the same name and pixels, but none of
 the original's other chunks, such as a color profile.
 
 A picture may have at most 16,384 pixels a side, and 16,777,216 in all, as 4096x4096 and 16384x1024
@@ -48,7 +48,7 @@ takes about 10 bytes a pixel. These cost more:
 4. **The file** has an index, and then a body for each picture (src/resource.stet).
 
 ## What's proved, checked and tested
-**Checked on every `pack`.** The coder and the search aren't proved, so `pack` checks their work. If
+**Checked on every `pack`.** The coder and the search aren't proved right, so `pack` checks them. If
 either went wrong, it would panic and write nothing. That it never does is only tested. It's proved
 that no file is saved without those checks, and that they mean all this of the saved file:
 - It decodes to exactly the names and pixels that were read, whether by `unpack` or by `get`.
