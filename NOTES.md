@@ -1,7 +1,12 @@
 # Notes
 
 ## Open questions about the spec
-None.
+1. **May a forged patch use up the memory?** The ticket says that none may crash `apply`, but the
+   number of pictures has no limit, so a small honest patch can stand for a huge resource too. I
+   added no limit. A patch can ask for as many pixels a byte as a resource can.
+2. **Is a name that only some disks can hold "a resource that `unpack` would refuse"?** On Linux,
+   `unpack` can't write a part of a name that's over 255 bytes, and exits with 2. I took that as the
+   disk's refusal, so `diff` and `apply` accept such a name.
 
 ## Rules that must always hold
 1. I get every channel of every pixel back exactly, even the color under a transparent pixel, and
@@ -16,6 +21,9 @@ None.
    resource.
 9. No command decodes a picture over the limits, and no damaged or forged body of one within them
    crashes it.
+10. Applying a patch to the resource that it was made from gives exactly the new resource's bytes.
+11. A wrong resource or a damaged patch gives an error and writes nothing.
+12. Whoever made the patch, what `apply` writes is a resource that unpacks.
 
 ## Other rules
 - A picture is its pixels and its name. A PNG's other chunks (text, gamma, color profile) are
@@ -56,4 +64,30 @@ None.
   even if `get` asks for another icon. They decode nothing and write nothing. Like `pack`, they exit
   with 1, say that the picture is "too large", and give the limits.
 - An icon's name has at most 4,096 bytes, and a resource with a longer one is refused as damaged.
-- A resource of another version is refused. The models' constants are part of the format.
+- A resource or a patch of another version is refused. The models' constants are part of the format.
+- `diff` prints `added NAME`, `changed NAME` or `removed NAME` for each name that differs, once the
+  patch is saved. The order is that of the names' bytes in a resource, where a byte that isn't UTF-8
+  is a private-use character. Names are shown as in `list`.
+- Changed means that the dimensions, bit depth or pixels differ. Another parent is no change, and a
+  renamed icon is removed and added.
+- With no difference, `diff` prints no lines, and still writes a patch. It exits with 0 either way,
+  and gives the counts and the patch's size on standard error.
+- The same two resources give the same patch, on any number of cores.
+- A patch doesn't code a picture that OLD has, under any name. It codes any other just once: alone,
+  from OLD's picture of any of its names, or from one of eight more look-alikes among OLD's pictures
+  and the other new ones. Copies count as one. It takes the cheapest tree of those links, and no
+  picture costs more than alone.
+- A patch carries NEW whole where that's smaller, or where NEW's bytes aren't what this program
+  writes for its pictures and parents. No patch is over 200 bytes larger than NEW.
+- From Adwaita, a patch takes at most 4,000 bytes for one changed pixel in each icon of 512x512,
+  1,500 for removing that folder, 20,000 for renaming 48x48 to 48, and 200 for no change. Applying
+  each is quicker than packing Adwaita.
+- A patch fits only the very bytes that it was made from. `apply` says that it's for "another
+  resource" if OLD is any other, even a damaged copy of the right one.
+- `apply` refuses a patch that's damaged or cut short, and says that a resource "isn't a patch".
+  Given a patch where a resource belongs, every command says that it "is a patch".
+- `diff` refuses an OLD or NEW that `unpack` would, for the same reason, and names the file.
+- `diff` and `apply` refuse a resource in which one icon's name is another's folder, as with a.png
+  and a.png/b.png. `unpack` can't write both, on any disk.
+- Those refusals exit with 1, print no lines, and leave any old PATCH or OUT as it was. A crash
+  leaves the old one or the whole new one.
