@@ -42,6 +42,23 @@ pub fn Alias.picture(self) -> Picture {
   }
 }
 
+// These are in byte order.
+pub const icon_names: List<Text> = [
+  "B.png", "a-b.png", "a.png", "a/b.png", "b.PNG", "c/d/e.png", "z.png", "é.png",
+]
+
+// A set of icons to generate. Any two are likely to share some names and some pictures.
+pub data IconSet { pictures: [Alias?; 8] }
+
+pub fn IconSet.icons(self) -> List<Icon> {
+  var icons = List<Icon>()
+  for at, name in icon_names {
+    if @pictures[at] is some(alias) { icons.push(Icon { name, picture: alias.picture() }) }
+  }
+
+  icons
+}
+
 pub fn noise(width: Side, height: Side, seed: u8) -> Plane {
   var rng = random.new(seed)
   Plane.filled_by(width, height, (_, _) => u32(rng.below(1 << 32)))
