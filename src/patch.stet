@@ -1,0 +1,64 @@
+// The patch file.
+//
+//   "ICLP", and a byte for the version
+//   the SHA-256 of the old resource, and that of the new one
+//   a byte that's 0, and the new resource
+//   the CRC-32 of all of the above, lowest byte first
+import crc
+import cursor
+import ./picture
+
+pub const magic = "ICLP"
+
+const version = 1
+
+pub table Invalid  | message: Text {
+  not_a_patch      | "it isn't a patch"
+  unknown_version  | "it's from another version of this program"
+  damaged          | "it's damaged or cut short"
+  too_large        | "a picture in it is {picture.too_large}"
+  another_resource | "it's a patch for another resource"
+}
+
+pub type Contents = whole(List<u8>)
+
+pub data Patch { old_digest: List<u8>, new_digest: List<u8>, contents: Contents }
+
+const digest_size = 32
+
+pub fn write(patch: Patch) -> List<u8> {
+  var file = concat([magic, [version], patch.old_digest, patch.new_digest])
+  match patch.contents {
+    :whole(new_file) => {
+      file.push(0)
+      file.extend(new_file)
+    }
+  }
+
+  file.put_le32(crc.crc32(0, file))
+  file
+}
+
+// This notices accidents. It's for `release.apply` to see through a forgery.
+pub fn read(file: [u8]) -> Patch fails Invalid {
+  claim never panics
+
+  if not file.starts_with(magic) { fail Invalid.not_a_patch }
+  if file.get(magic.size) is some(stated) and stated != version { fail Invalid.unknown_version }
+  sealed = file[..file.size - 4]
+  if file.le32(sealed.size) != crc.crc32(0, sealed) { fail Invalid.damaged }
+  read_fields(sealed) catch cursor.Error(_) { fail Invalid.damaged }
+}
+
+fn read_fields(sealed: [u8]) -> Patch {
+  var input = cursor.new(sealed)
+  _ = input.bytes(magic.size + 1)
+  old_digest = input.bytes(digest_size)
+  new_digest = input.bytes(digest_size)
+  contents: Contents = match input.u8() {
+    0 => :whole(input.rest)
+    else => fail Invalid.damaged
+  }
+
+  Patch { old_digest, new_digest, contents }
+}

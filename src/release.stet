@@ -1,0 +1,53 @@
+// Makes the patch from one release's resource to the next, and applies it.
+import sha256 { sha256 }
+import ./ladder
+import ./patch { Contents, Invalid, Patch }
+import ./picture { Icon }
+import ./resource { Resource }
+
+// A resource that unpacks, with its bytes and its icons.
+pub type Release { file: List<u8>, packed: Resource, pub readonly icons: List<Icon> }
+
+pub fn Release.of(take file: List<u8>) -> Release {
+  packed = resource.read(file)
+  icons = ladder.unpack(packed)
+  Release { file, packed, icons }
+}
+
+// Returns the patch's file.
+pub fn diff(from: Release, to: Release) -> List<u8> {
+  file = write(from, to, :whole(to.file))
+  if not gives(from.file, file, to.file) { panic("the patch doesn't give the new resource") }
+  file
+}
+
+fn write(from: Release, to: Release, take contents: Contents) -> List<u8> {
+  patch.write(Patch { old_digest: sha256(from.file), new_digest: sha256(to.file), contents })
+}
+
+fn gives(old_file: [u8], patch_file: [u8], new_file: [u8]) -> Bool {
+  applied = apply(old_file, patch_file) catch _ { return false }
+  applied == new_file
+}
+
+// Returns the new resource's file.
+pub fn apply(old_file: [u8], patch_file: [u8]) -> List<u8> fails Invalid {
+  found = patch.read(patch_file)
+  if found.old_digest != sha256(old_file) { fail Invalid.another_resource }
+  new_file = build(found.contents) catch failure {
+    fail match failure {
+      resource.Invalid(:too_large) => Invalid.too_large
+      else => Invalid.damaged
+    }
+  }
+
+  if found.new_digest != sha256(new_file) { fail Invalid.damaged }
+  new_file
+}
+
+// A forger can get the digests right, so this makes sure that what it returns unpacks.
+fn build(contents: Contents) -> List<u8> {
+  match contents {
+    :whole(new_file) => Release.of(new_file).file
+  }
+}

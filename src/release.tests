@@ -1,0 +1,83 @@
+import ./picture { Shape }
+import ./resource { Entry }
+import ./samples { IconSet, icon, named }
+
+fn release_of(icons: [Icon], link_count: Size = 8) -> Release {
+  Release.of(ladder.pack(icons, link_count).file)
+}
+
+fn with_entries(entries: [Entry]) -> Release { Release.of(resource.write(entries)) }
+
+fn first() -> Release { release_of(named([icon(6), icon(6, :dark), icon(12)])) }
+
+fn second() -> Release {
+  release_of(named([icon(6), icon(12), icon(12, :dark), icon(4)]))
+}
+
+test "a patch gives the new resource's bytes, whatever links either has" (
+  old_set: IconSet,
+  new_set: IconSet,
+  links: u8,
+) {
+  (from, to) = (release_of(old_set.icons(), links % 4), release_of(new_set.icons(), links / 4 % 4))
+  file = diff(from, to)
+  expect apply(from.file, file) == to.file and file.size <= to.file.size + 200
+}
+
+// The decoder reads zeros past the end of a body, so these give the same pictures.
+fn padded(release: Release) -> Release {
+  with_entries(release.packed.entries.map(entry => Entry { ..entry, body: entry.body + [0] }))
+}
+
+test "either resource may have bytes that pack wouldn't have written" {
+  (from, to) = (each(first(), padded(first())), each(second(), padded(second()), padded(first())))
+  expect apply(from.file, diff(from, to)) == to.file
+}
+
+test "a patch fits no other resource, even one with the same icons" {
+  other = each(second(), padded(first()), release_of(first().icons, 0))
+  expect apply(other.file, diff(first(), second())) fails :another_resource
+}
+
+test "a patch that's changed, cut short or too long is refused" {
+  (from, file) = (first(), diff(first(), second()))
+  expect apply(from.file, file + [0]) fails :damaged
+  for at in 0..file.size {
+    var changed = copy file
+    changed[at] ^= u8(1) << (at % 8)
+    if at < 4 {
+      expect apply(from.file, changed) fails :not_a_patch
+      expect apply(from.file, file[..at]) fails :not_a_patch
+    } else {
+      expect apply(from.file, file[..at]) fails :damaged
+      if at == 4 {
+        expect apply(from.file, changed) fails :unknown_version
+      } else {
+        expect apply(from.file, changed) fails :damaged
+      }
+    }
+  }
+}
+
+// It has the right checksum and digests.
+fn forged(from: Release, take contents: Contents, new_file: [u8]) -> List<u8> {
+  patch.write(Patch { old_digest: sha256(from.file), new_digest: sha256(new_file), contents })
+}
+
+test "a patch that carries a resource that doesn't unpack is refused" {
+  good = first().packed.entries.first_where(entry => entry.parent is none) else panic("no root")
+  new_file = resource.write([
+    each(
+      Entry { ..good, name: "../a.png" },
+      Entry { ..good, name: "run.sh" },
+      Entry { ..good, parent: 0 },
+      Entry { ..good, body: [0x55; 9] },
+      Entry { ..good, shape: Shape { width: 4096, height: 4096, is_deep: true } },
+    ),
+  ])
+  expect apply(first().file, forged(first(), :whole(new_file), new_file)) fails :damaged
+}
+
+test "a patch that gives another resource than it says is refused" {
+  expect apply(first().file, forged(first(), :whole(first().file), second().file)) fails :damaged
+}
