@@ -16,6 +16,8 @@ pub data Packed { file: List<u8>, saved: Size }
 // This icon didn't decode to the pixels that were packed.
 pub data Damaged { name: Text }
 
+pub fn Damaged.message(self) -> Text { "{@name} is damaged in the resource" }
+
 // One way to store an icon, which is measured by coding it that way.
 data Trial { parent: Size?, body: List<u8> }
 

@@ -3,19 +3,23 @@ import cli
 import io
 import parallel
 import system
+import ./changes
 import ./codec
 import ./ladder
 import ./listing
 import ./picture { Icon }
 import ./png
+import ./release { Release }
 import ./resource { Resource }
 
 // Packs all the sizes and themes of a set of icons into one small file, and loses nothing.
 type Command =
   | pack(folder: cli.File, resource: cli.File, Effort)  // pack the PNG files in and below FOLDER
-  | unpack(resource: cli.File, folder: cli.File)        // write all the icons into FOLDER
+  | unpack(resource: cli.File, folder: cli.File)  // write all the icons into FOLDER
   | get(resource: cli.File, name: Text, out: cli.File)  // write one icon to the PNG file OUT
-  | list(resource: cli.File)                            // show what each icon costs, and its parent
+  | list(resource: cli.File)  // show what each icon costs, and its parent
+  | diff(old: cli.File, new: cli.File, patch: cli.File)  // write the patch from OLD to NEW
+  | apply(old: cli.File, patch: cli.File, out: cli.File)  // write the patched resource to OUT
 
 data Effort {
   links: Size = 8,  // try predicting each picture from N others
@@ -31,14 +35,14 @@ data WouldOverwrite { name: Text }
 
 // A file is written in only these two ways, which have claims below.
 claim never uses files except [files.read, save, unpack]
-claim never uses save except [pack, get]
+claim never uses save except [pack, get, diff, apply]
 
 fn main() -> u8 {
   command = cli.read<Command>("ladder") catch e { return cli.report(e) }
   run(command) catch failure {
     return match failure {
       BadInput(bad) => report(1, bad.message)
-      ladder.Damaged(icon) => report(1, "{icon.name} is damaged in the resource")
+      ladder.Damaged(icon) => report(1, icon.message())
       WouldOverwrite(input) => report(2, "{input.name} is an input, so it can't be written to")
       io.Error(e) => report(2, e.unquoted())
     }
@@ -57,6 +61,8 @@ fn run(command: Command) {
     :unpack(file, folder) => unpack(file, folder)
     :get(file, name, out) => get(file, name, out)
     :list(file) => io.with_stdout(add => add(listing.text(open(file))))
+    :diff(from, to, out) => diff(from, to, out)
+    :apply(from, patch, out) => apply(from, patch, out)
   }
 }
 
@@ -194,11 +200,36 @@ fn get(file: cli.File, name: Str, out: cli.File) {
   claim never uses codec.decode except [ladder.extract]
   claim before ladder.extract(_, wanted) { wanted == name }
 
-  if io.is_same_file(file.path(), out.path()) { fail WouldOverwrite { name: file.text() } }
+  protect(file, out)
   picture = ladder.extract(open(file), name)
     else fail BadInput { message: "{file.text()} has no icon named {name}" }
 
   save(out, png.encode(picture))
+}
+
+fn diff(from: cli.File, to: cli.File, out: cli.File) {
+  protect(from, out)
+  protect(to, out)
+  (old_release, new_release) = (open_release(from), open_release(to))
+  contents = release.diff(old_release, new_release)
+  save(out, contents)
+  found = changes.between(old_release.icons, new_release.icons)
+  io.with_stdout(add => add(changes.text(found)))
+  io.print_error("{changes.counts(found)}: the patch has {contents.size.with_commas()} bytes")
+}
+
+fn apply(from: cli.File, patch: cli.File, out: cli.File) {
+  protect(from, out)
+  protect(patch, out)
+  old_file = io.read(from.path())
+  resource.check_kind(old_file) catch e { fail refusal_of(from, e.message) }
+  patch_file = io.read(patch.path())
+  new_file = release.apply(old_file, patch_file) catch e { fail refusal_of(patch, e.message) }
+  save(out, new_file)
+}
+
+fn protect(input: cli.File, out: cli.File) {
+  if io.is_same_file(input.path(), out.path()) { fail WouldOverwrite { name: input.text() } }
 }
 
 fn save(out: cli.File, contents: [u8]) {
@@ -215,5 +246,19 @@ fn open(file: cli.File) -> Resource {
   }
 
   contents = io.read(file.path())
-  resource.read(contents) catch e { fail BadInput { message: "{file.text()}: {e.message}" } }
+  resource.read(contents) catch e { fail refusal_of(file, e.message) }
+}
+
+fn open_release(file: cli.File) -> Release {
+  contents = io.read(file.path())
+  Release.of(contents) catch failure {
+    fail match failure {
+      resource.Invalid(e) => refusal_of(file, e.message)
+      ladder.Damaged(icon) => refusal_of(file, icon.message())
+    }
+  }
+}
+
+fn refusal_of(file: cli.File, reason: Str) -> BadInput {
+  BadInput { message: "{file.text()}: {reason}" }
 }

@@ -1,4 +1,5 @@
 // These tests run the real main on a simulated machine.
+import codec as text_codec
 import server/scenarios {
   CommandResult, check_all_or_nothing, check_concurrent, read_file, read_file_bytes, run_command,
   write_file,
@@ -212,4 +213,146 @@ test "whatever fails, unpacking again finishes the job, and what it reports done
 
 test "a resource can be read while it's packed again" with scenarios {
   with_resource(() => check_concurrent("pack in r --links 0", "get r 4/a.png one.png"))
+}
+
+// Another program deflated these catalogs. r1 and twin differ only in their parents, and bad has a
+// wrong checksum.
+const foreign_resources: List<(Text, Text)> = [
+  (
+    "r1",
+    "SUNMRAFyFWABSBAAAEJQfxc/B3x1P34fPzd5NA08DD8/DzM/Mz1VHzx3P3M8dz03fz8/f0c9dHcQc3d/fx9fN0w8"
+      + "P1w/fD8/Vxl/fxdPTkBybGZGekBISEBASmxmRnpASEhAQGpsZkZ6QEhgQEBabGZGekBoUEA/AAAMDSJGAQAMDSJG"
+      + "AAAnel05AABvXlAvJkppKA==",
+  ),
+  (
+    "twin",
+    "SUNMRAFyFWABSBAAAEJfF1cPP0c/ID0Pd3c/Uz8wAT9/Mz19fwtVH09XTQ8/fw8ff319MDw/fH88M3t8fzUffAdv"
+      + "fzx/cT88P383HHV/TUB6bH5udkBoaEBARmx+bnZAaGhAQGZsfm52QGhgQEBWbH5udkBYUEAfAgAMDSJGAAAMDSJG"
+      + "AAAnel05AABvXlAvG2MAKQ==",
+  ),
+  (
+    "r2",
+    "SUNMRAFyFWABSBAAAEJfcxd/PH13PzN9c3Q3TwE3Tz89H3MxMHNVGV93f3w/HD9/DB5/fA0zf3FvPw98P381cHM/"
+      + "cx8/Oz9/N39fP1xMTEB2XHFRfkBISEBATlxxUX5ASGRAQG5ccVF+QGhQQEBeXHFRfkBIYEA/AAAMDSJGAAB8JCNs"
+      + "AQBvXlAvAAAnel05DhgWZg==",
+  ),
+  (
+    "bad",
+    "SUNMRAFyFWABSBAAAEJdP1c/fzN9P19PP3V+P38zf3QffyMzAz9VHx90NxdHfzwPSxY/f3x3MwMzf39/Pz99Bzd/"
+      + "D1MNPAVPPH98MQ93TUB6XF5udkBISEBARlxebnZASEhAQGZcXm52QEhQQEBWXF5udkBocEAfAAAMDSJGAQAMDSJG"
+      + "AAAnel05AABBQUFBSl9yIg==",
+  ),
+]
+
+fn with_foreign_resources(scene: fn()) {
+  scenarios.run(main, autostart: false, () => {
+    for (name, encoded) in foreign_resources {
+      write_file(name, text_codec.from_base64(encoded) else panic("it's base64"))
+    }
+
+    scene()
+  })
+}
+
+fn size_of(path: Str) -> Size { (read_file_bytes(path) else panic("{path} is missing")).size }
+
+test "diff says what differs, and apply gives the new resource" with scenarios {
+  with_foreign_resources(() => {
+    expect run_command("diff r1 r2 up") == CommandResult {
+      stdout: "removed a.png\nchanged c.png\nadded e.png\n",
+      stderr: "1 added, 1 changed, 1 removed: the patch has {size_of("up")} bytes\n",
+    }
+
+    expect run_command("apply r1 up out") == CommandResult {}
+    expect read_file_bytes("out") == read_file_bytes("r2")
+    expect run_command("list out").stdout.lines() == [
+      "bytes   size  icon     predicted from",
+      "    6  10x10  b.png    -",
+      "    6   11x4    d.png  b.png",
+      "    6  10x26  c.png    -",
+      "    6   10x3  e.png    -",
+    ]
+  })
+}
+
+test "another parent is no change, but there's still a patch" with scenarios {
+  with_foreign_resources(() => {
+    expect run_command("diff r1 twin up") == CommandResult {
+      stderr: "0 added, 0 changed, 0 removed: the patch has {size_of("up")} bytes\n",
+    }
+
+    expect run_command("apply r1 up out") == CommandResult {}
+    expect read_file_bytes("out") == read_file_bytes("twin")
+  })
+}
+
+test "diff and apply say which file they refuse, and leave the old output" with scenarios {
+  with_foreign_resources(() => {
+    expect run_command("diff r1 r2 up").exit_code == 0
+    file = read_file_bytes("up") else []
+    write_file("short", file[..file.size - 1])
+    write_file("later", concat([file[..4], [2], file[5..]]))
+    write_file("cut", (read_file_bytes("r1") else [])[..100])
+    write_file("out", "old")
+    for (command, message) in [
+      ("diff r1 bad", "bad: d.png is damaged in the resource"),
+      ("diff bad r1", "bad: d.png is damaged in the resource"),
+      ("diff r1 cut", "cut: its index is damaged"),
+      ("apply twin up", "up: it's a patch for another resource"),
+      ("apply cut up", "up: it's a patch for another resource"),
+      ("apply r1 short", "short: it's damaged or cut short"),
+      ("apply r1 later", "later: it's from another version of this program"),
+      ("apply r1 r2", "r2: it isn't a patch"),
+    ] {
+      expect run_command("{command} out") == refusal(1, message)
+      expect read_file("out") == "old"
+    }
+  })
+}
+
+test "every command knows a patch from a resource" with scenarios {
+  with_foreign_resources(() => {
+    expect run_command("diff r1 r2 up").exit_code == 0
+    for command in [
+      "unpack up out", "get up a.png out", "list up", "diff up r1 out", "diff r1 up out",
+      "apply up up out", "apply up r1 out",
+    ] {
+      expect run_command(command) == refusal(1, "up: it is a patch, and not an icon resource")
+    }
+
+    expect read_file_bytes("out") is none
+  })
+}
+
+test "diff and apply don't overwrite either input" with scenarios {
+  with_foreign_resources(() => {
+    expect run_command("diff r1 r2 up").exit_code == 0
+    for (command, input) in [
+      ("diff r1 r2", "r1"),
+      ("diff r1 r2", "r2"),
+      ("apply r1 up", "r1"),
+      ("apply r1 up", "up"),
+    ] {
+      kept = read_file_bytes(input)
+      expect run_command("{command} ./{input}")
+        == refusal(2, "{input} is an input, so it can't be written to")
+      expect read_file_bytes(input) == kept
+    }
+  })
+}
+
+test "whatever fails, a patch or a patched resource is the old one or the new one" with scenarios {
+  command = each("diff r1 r2 out", "apply r1 up out")
+  with_foreign_resources(() => {
+    expect run_command("diff r1 r2 up").exit_code == 0
+    write_file("out", "old")
+    check_all_or_nothing(command)
+  })
+}
+
+test "a patch can be applied while it's made again" with scenarios {
+  with_foreign_resources(() => {
+    expect run_command("diff r1 twin up").exit_code == 0
+    check_concurrent("diff r1 r2 up", "apply r1 up out")
+  })
 }

@@ -19,6 +19,7 @@ import gzip
 import leb128
 import ./ancestry
 import ./codec
+import ./patch
 import ./picture { Shape, Side, is_too_large }
 
 const magic = "ICLD"
@@ -31,6 +32,7 @@ pub const max_name_size = 4096
 
 pub table Invalid | message: Text {
   not_a_resource  | "it isn't an icon resource"
+  is_a_patch      | "it is a patch, and not an icon resource"
   unknown_version | "it's from another version of this program"
   wrong_size      | "it's cut short, or has extra bytes"
   bad_index       | "its index is damaged"
@@ -143,7 +145,7 @@ fn opening(lines: [(Text, Shape)]) -> List<u8> {
 pub fn read(file: [u8]) -> Resource fails Invalid {
   claim never panics
 
-  if not file.starts_with(magic) { fail Invalid.not_a_resource }
+  check_kind(file)
   entries = read_entries(file) catch cursor.Error(_) { fail Invalid.wrong_size }
   for at, entry in entries {
     if not is_png_name(entry.name) { fail Invalid.not_png_name }
@@ -155,6 +157,12 @@ pub fn read(file: [u8]) -> Resource fails Invalid {
 
   depths = ancestry.depths_of(entries.map(entry => entry.parent)) else fail Invalid.bad_parents
   Resource { entries, depths }
+}
+
+// Goes by the first bytes alone.
+pub fn check_kind(file: [u8]) fails Invalid {
+  if file.starts_with(patch.magic) { fail Invalid.is_a_patch }
+  if not file.starts_with(magic) { fail Invalid.not_a_resource }
 }
 
 // The entries as they're listed, before `read` has checked their names and parents.

@@ -39,6 +39,15 @@ for folder, link in (("hard", os.link), ("soft", os.symlink)):
     assert exit_code("unpack", "r", folder) == 2
     assert pathlib.Path("r").read_bytes() == resource and tree("icons") == originals
 
+assert exit_code("diff", "r", "r", "patch") == 0
+patch = pathlib.Path("patch").read_bytes()
+for folder, link in (("hard", os.link), ("soft", os.symlink)):
+    link(os.path.abspath("patch"), f"{folder}/patch")
+    assert exit_code("diff", "r", "r", f"{folder}/a.png") == 2
+    assert exit_code("apply", "r", "patch", f"{folder}/a.png") == 2
+    assert exit_code("apply", "r", "patch", f"{folder}/patch") == 2
+    assert pathlib.Path("r").read_bytes() == resource and pathlib.Path("patch").read_bytes() == patch
+
 # A link that leads out of the folder is an error, which leaves the old resource.
 os.symlink("../restored/a.png", "icons/outside.png")
 assert exit_code("pack", "icons", "r") == 2 and pathlib.Path("r").read_bytes() == resource
