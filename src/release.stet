@@ -11,6 +11,7 @@ pub type Release { file: List<u8>, packed: Resource, pub readonly icons: List<Ic
 pub fn Release.of(take file: List<u8>) -> Release {
   packed = resource.read(file)
   icons = ladder.unpack(packed)
+  packed.check_folders()
   Release { file, packed, icons }
 }
 

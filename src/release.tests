@@ -78,6 +78,13 @@ test "a patch that carries a resource that doesn't unpack is refused" {
   expect apply(first().file, forged(first(), :whole(new_file), new_file)) fails :damaged
 }
 
+test "a patch can't make one icon's name the folder of another" {
+  icons = ["a.png", "a.png/b.png"].map(name => Icon { name, picture: icon(2) })
+  new_file = ladder.pack(icons, 0).file
+  expect Release.of(new_file) fails resource.Invalid.name_is_folder
+  expect apply(first().file, forged(first(), :whole(new_file), new_file)) fails :damaged
+}
+
 test "a patch that gives another resource than it says is refused" {
   expect apply(first().file, forged(first(), :whole(first().file), second().file)) fails :damaged
 }

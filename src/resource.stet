@@ -38,6 +38,7 @@ pub table Invalid | message: Text {
   bad_index       | "its index is damaged"
   unsafe_name     | "a name in it isn't a plain relative path"
   not_png_name    | `a name in it doesn't end in ".png"`
+  name_is_folder  | "a name in it is both a file and a folder"
   too_large       | "a picture in it is {picture.too_large}"
   bad_parents     | "its dependencies form a cycle, or lead to a missing picture"
 }
@@ -208,6 +209,15 @@ fn read_catalog(deflated: [u8], file_size: Size) -> List<(Text, Shape)> {
   }
 
   lines
+}
+
+// No disk can hold both a.png and a.png/b.png, so `unpack` would fail as it wrote them.
+pub fn Resource.check_folders(self) fails Invalid {
+  for entry in @entries {
+    folder = entry.name + "/"
+    next = @entries.get(@entries.partition_point(other => other.name < folder)) else continue
+    if next.name.starts_with(folder) { fail Invalid.name_is_folder }
+  }
 }
 
 pub fn is_png_name(name: Str) -> Bool { name.lower_ascii().ends_with(".png") }

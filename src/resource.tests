@@ -56,6 +56,18 @@ test "a name that only comes close to ending in .png is refused" {
   expect read(write([entry(name)])) fails :not_png_name
 }
 
+test "a name that's another's folder is found, whichever names come between them" {
+  all = ["a.png", "a.png-b.png", "a.png.png", "a.png.png/b.png", "a.png/b/c.png", "a.png0.png"]
+  subset = each(0..64)
+  names = all.filter(name => (subset >> (all.find(name) else 0)) % 2 == 1)
+  packed = read(write(names.map(name => entry(name))))
+  if names.any(name => names.any(other => other.starts_with("{name}/"))) {
+    expect packed.check_folders() fails :name_is_folder
+  } else {
+    packed.check_folders()
+  }
+}
+
 test "a name may be as long as a path, but no longer" {
   longest = [entry(".png".pad_start(4096, 'a'))]
   expect read(write(longest)).entries == longest
