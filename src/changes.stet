@@ -12,7 +12,8 @@ pub data Change { kind: Kind, name: Text }
 
 // Returns a change for each name that differs, in order of name.
 pub fn between(old_icons: [Icon], new_icons: [Icon]) -> List<Change> {
-  (old_places, new_places) = (places(old_icons), places(new_icons))
+  old_places = places(old_icons.map(icon => icon.name))
+  new_places = places(new_icons.map(icon => icon.name))
   var changes = List<Change>()
   for icon in old_icons {
     if not new_places.has(icon.name) { changes.push(Change { kind: :removed, name: icon.name }) }
@@ -29,9 +30,10 @@ pub fn between(old_icons: [Icon], new_icons: [Icon]) -> List<Change> {
   changes.sorted_by(change => change.name[..])
 }
 
-fn places(icons: [Icon]) -> Map<Text, Size> {
+// Returns each name's position.
+pub fn places(names: [Text]) -> Map<Text, Size> {
   var by_name = Map<Text, Size>()
-  for at, icon in icons { by_name[icon.name] = at }
+  for at, name in names { by_name[name] = at }
   by_name
 }
 
