@@ -123,7 +123,7 @@ fn pairs_to_try(to_try: [List<Size>]) -> List<(Size, Size?)> {
   pairs
 }
 
-fn encode(icons: [Icon], child: Size, parent: Size?) -> List<u8> {
+pub fn encode(icons: [Icon], child: Size, parent: Size?) -> List<u8> {
   claim body_from(icons, child, parent) == result
 
   position = parent else return codec.encode(icons[child].picture, none)
@@ -203,6 +203,28 @@ fn decode_child(packed: Resource, at: Int, pictures: [Picture?]) -> Picture fail
   decode(entry, pictures[position] else panic("a parent is in an earlier generation"))
 }
 
+// Whether each entry decodes to the picture that has its number in the pool. Unlike `unpack`, this
+// keeps none of them, so many names for one large picture take little memory.
+pub fn decodes_to(packed: Resource, pool: [Icon], numbers: [Size]) -> Bool {
+  numbers.size == packed.entries.size
+    and not parallel
+      .filled_by(numbers.size, at => is_link_right(packed, pool, numbers, at))
+      .has(false)
+}
+
+fn is_link_right(packed: Resource, pool: [Icon], numbers: [Size], at: Int) -> Bool {
+  entry = packed.entries[at]
+  decoded = (if entry.parent is some(parent) {
+    decode(entry, pool[numbers[parent]].picture)
+  } else {
+    decode(entry, none)
+  }) catch _ {
+    return false
+  }
+
+  decoded == pool[numbers[at]].picture
+}
+
 // Decodes one icon, and no others but its ancestors. Returns none if there's no such name.
 pub fn extract(packed: Resource, name: Str) -> Picture? fails Damaged {
   claim never panics
@@ -262,7 +284,7 @@ fn decode(entry: Entry, parent: read Picture?) -> Picture fails Damaged {
   picture
 }
 
-fn checksum(picture: Picture) -> u32 {
+pub fn checksum(picture: Picture) -> u32 {
   of_plane = add_pixels(0, picture.plane.pixels)
   if picture.low_bytes is some(low) { add_pixels(of_plane, low) } else { of_plane }
 }

@@ -111,3 +111,13 @@ test "pack's last check notices one wrong bit, or a missing icon" {
   icons[1].picture.plane.pixels[0] ^= 1
   expect not restores(file, entries, icons)
 }
+
+test "the check of a rebuilt resource notices a wrong picture, body or count" {
+  icons = named([icon(4), icon(8), icon(8, :dark)])
+  packed = resource.read(pack(icons, 2).file)
+  expect decodes_to(packed, icons.reversed(), [2, 1, 0])
+  expect not decodes_to(packed, icons, [0, 1, 1]) and not decodes_to(packed, icons, [0, 1])
+  var changed = copy packed.entries
+  changed[each(0..3)].body = [0x55; 9]
+  expect not decodes_to(resource.read(resource.write(changed)), icons, [0, 1, 2])
+}

@@ -3,9 +3,13 @@
 //   "ICLP", and a byte for the version
 //   the SHA-256 of the old resource, and that of the new one
 //   a byte that's 0, and the new resource
+//   or a byte that's 1, and the edits that src/layout.stet describes
 //   the CRC-32 of all of the above, lowest byte first
 import crc
 import cursor
+import gzip
+import ./delta { Delta }
+import ./layout { Edits }
 import ./picture
 
 pub const magic = "ICLP"
@@ -20,7 +24,7 @@ pub table Invalid  | message: Text {
   another_resource | "it's a patch for another resource"
 }
 
-pub type Contents = whole(List<u8>)
+pub type Contents = whole(List<u8>) | delta(Delta)
 
 pub data Patch { old_digest: List<u8>, new_digest: List<u8>, contents: Contents }
 
@@ -32,6 +36,10 @@ pub fn write(patch: Patch) -> List<u8> {
     :whole(new_file) => {
       file.push(0)
       file.extend(new_file)
+    }
+    :delta(found) => {
+      file.push(1)
+      found.edits.put(edit file)
     }
   }
 
@@ -47,7 +55,7 @@ pub fn read(file: [u8]) -> Patch fails Invalid {
   if file.get(magic.size) is some(stated) and stated != version { fail Invalid.unknown_version }
   sealed = file[..file.size - 4]
   if file.le32(sealed.size) != crc.crc32(0, sealed) { fail Invalid.damaged }
-  read_fields(sealed) catch cursor.Error(_) { fail Invalid.damaged }
+  read_fields(sealed) catch cursor.Error(_) | gzip.Error(_) { fail Invalid.damaged }
 }
 
 fn read_fields(sealed: [u8]) -> Patch {
@@ -57,6 +65,11 @@ fn read_fields(sealed: [u8]) -> Patch {
   new_digest = input.bytes(digest_size)
   contents: Contents = match input.u8() {
     0 => :whole(input.rest)
+    1 => {
+      edits = Edits.read(edit input)
+      if not input.is_at_end() { fail Invalid.damaged }
+      :delta(Delta { edits })
+    }
     else => fail Invalid.damaged
   }
 

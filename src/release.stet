@@ -1,12 +1,17 @@
 // Makes the patch from one release's resource to the next, and applies it.
 import sha256 { sha256 }
+import ./delta
 import ./ladder
 import ./patch { Contents, Invalid, Patch }
 import ./picture { Icon }
 import ./resource { Resource }
 
 // A resource that unpacks, with its bytes and its icons.
-pub type Release { file: List<u8>, packed: Resource, pub readonly icons: List<Icon> }
+pub type Release {
+  pub readonly file: List<u8>,
+  pub readonly packed: Resource,
+  pub readonly icons: List<Icon>,
+}
 
 pub fn Release.of(take file: List<u8>) -> Release {
   packed = resource.read(file)
@@ -17,7 +22,12 @@ pub fn Release.of(take file: List<u8>) -> Release {
 
 // Returns the patch's file.
 pub fn diff(from: Release, to: Release) -> List<u8> {
-  file = write(from, to, :whole(to.file))
+  var file = write(from, to, :whole(to.file))
+  if delta.between(from, to) is some(found) {
+    brief = write(from, to, :delta(found))
+    if brief.size <= file.size { file = brief }
+  }
+
   if not gives(from.file, file, to.file) { panic("the patch doesn't give the new resource") }
   file
 }
@@ -35,7 +45,7 @@ fn gives(old_file: [u8], patch_file: [u8], new_file: [u8]) -> Bool {
 pub fn apply(old_file: [u8], patch_file: [u8]) -> List<u8> fails Invalid {
   found = patch.read(patch_file)
   if found.old_digest != sha256(old_file) { fail Invalid.another_resource }
-  new_file = build(found.contents) catch failure {
+  new_file = build(old_file, found.contents) catch failure {
     fail match failure {
       resource.Invalid(:too_large) => Invalid.too_large
       else => Invalid.damaged
@@ -47,8 +57,9 @@ pub fn apply(old_file: [u8], patch_file: [u8]) -> List<u8> fails Invalid {
 }
 
 // A forger can get the digests right, so this makes sure that what it returns unpacks.
-fn build(contents: Contents) -> List<u8> {
+fn build(old_file: [u8], contents: Contents) -> List<u8> {
   match contents {
     :whole(new_file) => Release.of(new_file).file
+    :delta(found) => found.rebuild(old_file)
   }
 }

@@ -1,3 +1,5 @@
+import ./delta { Delta }
+import ./layout { Edits, Slot }
 import ./picture { Shape }
 import ./resource { Entry }
 import ./samples { IconSet, icon, named }
@@ -32,6 +34,22 @@ fn padded(release: Release) -> Release {
 test "either resource may have bytes that pack wouldn't have written" {
   (from, to) = (each(first(), padded(first())), each(second(), padded(second()), padded(first())))
   expect apply(from.file, diff(from, to)) == to.file
+}
+
+fn delta_in(file: [u8]) -> Delta? {
+  if patch.read(file).contents is :delta(found) { found } else { none }
+}
+
+test "no picture is coded again for a new name or parent, whoever made the old resource" {
+  from = each(first(), padded(first()))
+  to = release_of(named([icon(6, :dark), icon(6), icon(6), icon(6, :dark)]), each(0, 8))
+  file = diff(from, to)
+  expect delta_in(file) is not none and file.size < 120 and apply(from.file, file) == to.file
+}
+
+test "no change needs no edit, even among copies" {
+  same = release_of(named([icon(6), icon(12), icon(6), icon(6)]))
+  expect delta_in(diff(same, same))?.edits == Edits { removed: [], added: [], revised: [] }
 }
 
 test "a patch fits no other resource, even one with the same icons" {
@@ -87,4 +105,23 @@ test "a patch can't make one icon's name the folder of another" {
 
 test "a patch that gives another resource than it says is refused" {
   expect apply(first().file, forged(first(), :whole(first().file), second().file)) fails :damaged
+}
+
+test "forged edits are refused" {
+  alone = Slot { picture: 0, parent: none }
+  no_edits = Edits { removed: [], added: [], revised: [] }
+  edits = each(
+    Edits { ..no_edits, revised: [(0, Slot { picture: 3, parent: none })] },
+    Edits { ..no_edits, revised: [(0, Slot { picture: 0, parent: 3 })] },
+    Edits { ..no_edits, revised: [(0, Slot { picture: 0, parent: 0 })] },
+    Edits { ..no_edits, revised: [(3, alone)] },
+    Edits { ..no_edits, added: ["a.png"], revised: [(0, alone)] },
+    Edits { ..no_edits, added: ["0002.png"], revised: [(2, alone), (3, alone)] },
+    Edits { ..no_edits, added: ["a/../../b.png"], revised: [(3, alone)] },
+    Edits { ..no_edits, added: ["run.sh"], revised: [(3, alone)] },
+    Edits { ..no_edits, added: ["0002.png/a.png"], revised: [(3, alone)] },
+  )
+
+  // This is before the digest of the result is looked at, which a forger could get right.
+  expect build(first().file, :delta(Delta { edits })) fails _
 }
