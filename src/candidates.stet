@@ -39,7 +39,7 @@ data Match { distance: Int, picture: Size }
 pub fn parents_to_try(icons: [Icon], count: Size) -> List<List<Size>> {
   sets = sets_of_copies(icons)
   likenesses = parallel.map(sets, copies => likeness_of(icons[copies[0]].picture.plane))
-  picked = parallel.filled_by(sets.size, own => take_turns(nearest(likenesses, own, count), count))
+  picked = parallel.filled_by(sets.size, own => pick(likenesses, own, count, Set()))
   var to_try = List.filled(icons.size, List<Size>())
   for own, copies in sets {
     for child in copies {
@@ -49,6 +49,29 @@ pub fn parents_to_try(icons: [Icon], count: Size) -> List<List<Size>> {
   }
 
   to_try
+}
+
+// Returns the possible parents for a patch, whose reader has the first `known` pictures. Those get
+// none. Each of the others, which mustn't be a copy, gets its `namesakes` and `count` more
+// pictures, or all if there aren't that many. Here too, only an original is offered.
+pub fn parents_for_patch(
+  icons: [Icon],
+  known: Size,
+  namesakes: [List<Size>],
+  count: Size,
+) -> List<List<Size>> {
+  sets = sets_of_copies(icons)
+  var set_of = List.filled(icons.size, Size(0))
+  for own, copies in sets {
+    for at in copies { set_of[at] = own }
+  }
+
+  likenesses = parallel.map(sets, copies => likeness_of(icons[copies[0]].picture.plane))
+  parallel.filled_by(icons.size, child => {
+    if child < known { return List<Size>() }
+    given = Set.of(namesakes[child].map(at => set_of[at]))
+    pick(likenesses, set_of[child], given.size + count, given).map(other => sets[other][0])
+  })
 }
 
 // Groups the positions of equal pictures. Both the sets and their members keep the icons' order.
@@ -138,8 +161,10 @@ inline fn keep_if_near(edit best: List<Match>, found: Match, count: Size) {
   best.insert(best.partition_point(kept => kept.distance <= found.distance), found)
 }
 
-fn take_turns(best: [List<Match>], count: Size) -> List<Size> {
-  var parents = Set<Size>(), used = List.filled(best.size, 0)
+// Adds look-alikes to `parents` until there are `count`.
+fn pick(likenesses: [Likeness], child: Size, count: Size, take parents: Set<Size>) -> List<Size> {
+  best = nearest(likenesses, child, count)
+  var used = List.filled(best.size, 0)
   loop {
     before = parents.size
     for kind in turns {

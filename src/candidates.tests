@@ -17,6 +17,30 @@ test "each picture gets as many different pictures as were asked for, besides an
   }
 }
 
+test "in a patch, each new picture gets its namesakes, and as many others as were asked for" (
+  aliases: List<Alias>,
+  sketches: List<Sketch>,
+  picks: List<u8>,
+  asked: u8,
+) {
+  (known, count) = (aliases.size, Size(asked % 12))
+  var pictures = aliases.map(alias => alias.picture())
+  for sketch in sketches { pictures.push_unique(sketch.picture()) }
+  given = if known == 0 { List<Size>() } else { picks.first_items(3).map(at => Size(at % known)) }
+  given_pictures = given.map(at => pictures[at])
+  to_try = parents_for_patch(named(pictures), known, List.filled(pictures.size, given), count)
+  expect to_try.size == pictures.size and to_try[..known].all(parents => parents.is_empty())
+  for child in known..pictures.size {
+    tried = to_try[child].map(parent => pictures[parent])
+    expect to_try[child].all(
+      parent => parent != child and pictures.find(pictures[parent]) == parent
+    )
+    expect given_pictures.all(namesake => tried.has(namesake))
+    expect count_different(tried) == tried.size
+    expect tried.size == min(count_different(given_pictures) + count, count_different(pictures) - 1)
+  }
+}
+
 fn count_different(pictures: [Picture]) -> Size {
   var different = List<Picture>()
   for each_picture in pictures { different.push_unique(each_picture) }
