@@ -1,22 +1,31 @@
-// The rules about cost that `pack` claims. They're stated by what the coder gives for each link,
-// and know nothing of how the links are measured or searched.
+// The rules about cost in a resource and in a patch. They're stated by what the coder gives for
+// each link, and know nothing of how the links are measured or searched. A patch's reader already
+// has the first `known` icons, so those need no body.
 part of ladder
 
 // Each entry is its icon, coded alone or from one of the parents `to_try`, and no tree of those
 // links would cost less.
-pub spec fn are_cheapest(entries: [Entry], icons: [Icon], to_try: [List<Size>]) -> Bool {
+pub spec fn are_cheapest(
+  entries: [Entry],
+  icons: [Icon],
+  known: Size,
+  to_try: [List<Size>],
+) -> Bool {
   entries.size == icons.size
     and (every at, entry in entries {
-      is_candidate(to_try, at, entry.parent) and body_from(icons, at, entry.parent) == entry.body
+      is_candidate(to_try, at, entry.parent)
+        and body_from(icons, known, at, entry.parent) == entry.body
     })
     and every other: Plan {
-      if is_possible(other, to_try) { resource.total_cost(entries) <= plan_cost(other, icons) }
+      if is_possible(other, to_try) {
+        resource.total_cost(entries) <= plan_cost(other, icons, known)
+      }
     }
 }
 
-pub spec fn none_costs_more_than_alone(entries: [Entry], icons: [Icon]) -> Bool {
+pub spec fn none_costs_more_than_alone(entries: [Entry], icons: [Icon], known: Size) -> Bool {
   every at, entry in entries {
-    resource.stored_size(entry.parent, entry.body.size) <= cost_from(icons, at, none)
+    resource.stored_size(entry.parent, entry.body.size) <= cost_from(icons, known, at, none)
   }
 }
 
@@ -35,16 +44,17 @@ spec fn is_candidate(to_try: [List<Size>], child: Int, parent: Size?) -> Bool {
   own.has(position)
 }
 
-spec fn plan_cost(plan: Plan, icons: [Icon]) -> Int {
-  range_list(0, icons.size).sum(at => cost_from(icons, at, plan.parents.get(at) else none))
+spec fn plan_cost(plan: Plan, icons: [Icon], known: Size) -> Int {
+  range_list(0, icons.size).sum(at => cost_from(icons, known, at, plan.parents.get(at) else none))
 }
 
-spec fn cost_from(icons: [Icon], child: Int, parent: Size?) -> Int {
-  body = body_from(icons, child, parent) else return 0
+spec fn cost_from(icons: [Icon], known: Size, child: Int, parent: Size?) -> Int {
+  body = body_from(icons, known, child, parent) else return 0
   resource.stored_size(parent, body.size)
 }
 
-spec fn body_from(icons: [Icon], child: Int, parent: Size?) -> List<u8>? {
+spec fn body_from(icons: [Icon], known: Size, child: Int, parent: Size?) -> List<u8>? {
+  if child < known { return [] }
   picture = (try icons.get(child)).picture
   position = parent else return encoding_of(picture, none)
   encoding_of(picture, (try icons.get(position)).picture)

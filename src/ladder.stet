@@ -33,25 +33,26 @@ pub fn pack(icons: [Icon], link_count: Size) -> Packed {
   // The rules about cost hold of the parents and bodies that are really in the file.
   spec stored = resource.read(result.file).entries
   claim result.file == resource.write(stored)
-  claim are_cheapest(stored, icons, candidates.parents_to_try(icons, link_count))
-  claim none_costs_more_than_alone(stored, icons)
+  claim are_cheapest(stored, icons, 0, candidates.parents_to_try(icons, link_count))
+  claim none_costs_more_than_alone(stored, icons, 0)
 
-  (entries, saved) = choose(icons, candidates.parents_to_try(icons, link_count))
+  (entries, saved) = choose(icons, 0, candidates.parents_to_try(icons, link_count))
   file = resource.write(entries)
   if not restores(file, entries, icons) { panic("the resource doesn't decode to the icons") }
   Packed { file, saved }
 }
 
-// Returns the entries, and how many bytes their links save.
-fn choose(icons: [Icon], to_try: [List<Size>]) -> (List<Entry>, Size) {
+// Returns the entries, and how many bytes their links save. The reader already has the first
+// `known` icons, so those get no body.
+pub fn choose(icons: [Icon], known: Size, to_try: [List<Size>]) -> (List<Entry>, Size) {
   require to_try.size == icons.size
-  claim are_cheapest(result.0, icons, to_try)
-  claim none_costs_more_than_alone(result.0, icons)
+  claim are_cheapest(result.0, icons, known, to_try)
+  claim none_costs_more_than_alone(result.0, icons, known)
 
-  trials = measure(icons, to_try)
+  trials = measure(icons, known, to_try)
   links = trials.map(own => own.map(trial => trial.link()))
   choices = tree.cheapest(links).choices
-  prove are_priced(links, icons, to_try)
+  prove are_priced(links, icons, known, to_try)
   var entries = List<Entry>(), saved: Size = 0
   for at, icon in icons {
     invariant entries.size == at
@@ -77,7 +78,7 @@ fn choose(icons: [Icon], to_try: [List<Size>]) -> (List<Entry>, Size) {
   }
 
   prove resource.total_cost(entries) == tree.total_cost(links, choices)
-  proof no_plan_costs_under(links, icons, to_try, tree.total_cost(links, choices))
+  proof no_plan_costs_under(links, icons, known, to_try, tree.total_cost(links, choices))
   (entries, saved)
 }
 
@@ -88,9 +89,9 @@ fn Trial.link(self) -> Link {
 }
 
 // Returns each icon's trials, of which the first stores it alone.
-fn measure(icons: [Icon], to_try: [List<Size>]) -> List<List<Trial>> {
+fn measure(icons: [Icon], known: Size, to_try: [List<Size>]) -> List<List<Trial>> {
   claim result.size == icons.size
-  claim are_measured(result, icons, to_try)
+  claim are_measured(result, icons, known, to_try)
   claim every child in 0..to_try.size {
     every parent: Size? {
       if is_candidate(to_try, child, parent) { has_trial(result, child, parent) }
@@ -98,7 +99,7 @@ fn measure(icons: [Icon], to_try: [List<Size>]) -> List<List<Trial>> {
   }
 
   pairs = pairs_to_try(to_try)
-  bodies = parallel.map(pairs, ((child, parent)) => encode(icons, child, parent))
+  bodies = parallel.map(pairs, ((child, parent)) => body_for(icons, known, child, parent))
   var trials = List.filled(icons.size, List<Trial>())
   for at, body in take bodies {
     invariant every done in 0..at { has_trial(trials, pairs[done].0, pairs[done].1) }
@@ -123,9 +124,13 @@ fn pairs_to_try(to_try: [List<Size>]) -> List<(Size, Size?)> {
   pairs
 }
 
-pub fn encode(icons: [Icon], child: Size, parent: Size?) -> List<u8> {
-  claim body_from(icons, child, parent) == result
+fn body_for(icons: [Icon], known: Size, child: Size, parent: Size?) -> List<u8> {
+  claim body_from(icons, known, child, parent) == result
 
+  if child < known { [] } else { encode(icons, child, parent) }
+}
+
+pub fn encode(icons: [Icon], child: Size, parent: Size?) -> List<u8> {
   position = parent else return codec.encode(icons[child].picture, none)
   codec.encode(icons[child].picture, icons[position].picture)
 }

@@ -28,7 +28,7 @@ test "no icon takes more of the file than it does alone" {
 // This tries all 4^4 ways to give the icons parents, and writes each one that's a tree.
 test "no other tree gives a smaller file" {
   icons = family()[..4]
-  trials = measure(icons, candidates.parents_to_try(icons, 3))
+  trials = measure(icons, 0, candidates.parents_to_try(icons, 3))
   entries = resource.read(pack(icons, 3).file).entries
   var sizes = List<Size>()
   for number in 0..256 {
@@ -44,9 +44,15 @@ test "no other tree gives a smaller file" {
   expect sizes.size == 125 and sizes.min() == resource.write(entries).size
 }
 
+test "a known icon has no body, but can be a parent" {
+  (entries, _) = choose(named([icon(24), icon(24, :dark)]), 1, [[], [0]])
+  expect entries[0].body.is_empty() and entries[1].parent == 0
+  expect entries[1].body == codec.encode(icon(24, :dark), icon(24))
+}
+
 fn size_from_every_pair(icons: [Icon]) -> Size {
   all = List.filled_by(icons.size, at => Size(at))
-  (entries, _) = choose(icons, all.map(child => all.filter(parent => parent != child)))
+  (entries, _) = choose(icons, 0, all.map(child => all.filter(parent => parent != child)))
   resource.write(entries).size
 }
 

@@ -1,11 +1,16 @@
 // Lemmas for the claims in ladder.stet.
 part of ladder
 
-spec fn are_measured(trials: [List<Trial>], icons: [Icon], to_try: [List<Size>]) -> Bool {
+spec fn are_measured(
+  trials: [List<Trial>],
+  icons: [Icon],
+  known: Size,
+  to_try: [List<Size>],
+) -> Bool {
   every child, own in trials {
     every trial in own {
       is_candidate(to_try, child, trial.parent)
-        and body_from(icons, child, trial.parent) == trial.body
+        and body_from(icons, known, child, trial.parent) == trial.body
     }
   }
 }
@@ -19,10 +24,10 @@ spec fn has_link(links: [List<Link>], child: Int, parent: Size?) -> Bool {
 }
 
 // The search is given every candidate, at its real cost.
-spec fn are_priced(links: [List<Link>], icons: [Icon], to_try: [List<Size>]) -> Bool {
+spec fn are_priced(links: [List<Link>], icons: [Icon], known: Size, to_try: [List<Size>]) -> Bool {
   links.size == icons.size and links.size == to_try.size and every child, own in links {
     own.size <= Size.largest()
-      and (every link in own { link.cost == cost_from(icons, child, link.parent) })
+      and (every link in own { link.cost == cost_from(icons, known, child, link.parent) })
       and every parent: Size? {
         if is_candidate(to_try, child, parent) { has_link(links, child, parent) }
       }
@@ -39,13 +44,14 @@ spec fn choice_for(links: [List<Link>], plan: Plan, child: Int) -> Size {
 proof fn plan_is_a_tree(
   links: [List<Link>],
   icons: [Icon],
+  known: Size,
   to_try: [List<Size>],
   least: Int,
   plan: Plan,
 ) {
-  require are_priced(links, icons, to_try), tree.no_tree_costs_under(links, least)
+  require are_priced(links, icons, known, to_try), tree.no_tree_costs_under(links, least)
   require is_possible(plan, to_try)
-  claim least <= plan_cost(plan, icons)
+  claim least <= plan_cost(plan, icons, known)
 
   spec choices = range_list(0, links.size).map(child => choice_for(links, plan, child))
   prove every child, own in links {
@@ -58,23 +64,29 @@ proof fn plan_is_a_tree(
   prove tree.is_tree(links, other.choices, other.depths)
   prove every child in 0..links.size {
     tree.chosen(links, choices, child).cost
-      == cost_from(icons, child, plan.parents.get(child) else none)
+      == cost_from(icons, known, child, plan.parents.get(child) else none)
   }
 
   sum_same(
     range_list(0, links.size),
     child => tree.chosen(links, choices, child).cost,
-    child => cost_from(icons, child, plan.parents.get(child) else none),
+    child => cost_from(icons, known, child, plan.parents.get(child) else none),
   )
-  prove tree.total_cost(links, other.choices) == plan_cost(plan, icons)
+  prove tree.total_cost(links, other.choices) == plan_cost(plan, icons, known)
 }
 
-proof fn no_plan_costs_under(links: [List<Link>], icons: [Icon], to_try: [List<Size>], least: Int) {
-  require are_priced(links, icons, to_try), tree.no_tree_costs_under(links, least)
+proof fn no_plan_costs_under(
+  links: [List<Link>],
+  icons: [Icon],
+  known: Size,
+  to_try: [List<Size>],
+  least: Int,
+) {
+  require are_priced(links, icons, known, to_try), tree.no_tree_costs_under(links, least)
   claim every plan: Plan {
-    if is_possible(plan, to_try) { least <= plan_cost(plan, icons) }
+    if is_possible(plan, to_try) { least <= plan_cost(plan, icons, known) }
   } by {
-    if is_possible(plan, to_try) { plan_is_a_tree(links, icons, to_try, least, plan) }
+    if is_possible(plan, to_try) { plan_is_a_tree(links, icons, known, to_try, least, plan) }
   }
 }
 
