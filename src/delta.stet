@@ -3,7 +3,9 @@
 // A delta has none of the new resource's bodies. A body depends only on its picture and its
 // parent's, so whoever has the pictures can code it again.
 import parallel
+import ./candidates
 import ./changes { places }
+import ./codec
 import ./ladder
 import ./layout { Edits, Layout, Slot }
 import ./patch { Invalid }
@@ -11,12 +13,15 @@ import ./picture { Icon, Picture }
 import ./release { Release }
 import ./resource { Entry }
 
-pub data Delta { edits: Edits }
+const look_alike_count = 8
+
+// `carried` has the pictures that the old resource lacks, with no names. They're numbered on from
+// its last picture, and each one's parent is the number of a picture of either kind.
+pub data Delta { edits: Edits, carried: List<Entry> }
 
 // Returns none if coding the new resource's pictures again wouldn't give its bytes.
 pub fn between(from: Release, to: Release) -> Delta? {
   (pool, numbers) = gather(from.icons, to.icons)
-  if pool.size > from.icons.size { return none }
   entries = to.packed.entries
   wanted = Layout {
     names: entries.map(entry => entry.name),
@@ -27,7 +32,11 @@ pub fn between(from: Release, to: Release) -> Delta? {
   }
 
   if write(wanted, pool) != to.file { return none }
-  Delta { edits: wanted.edits_from(from.packed) }
+  known = from.icons.size
+  namesakes = namesakes_in(pool, from.icons, to.icons, numbers)
+  to_try = candidates.parents_for_patch(pool, known, namesakes, look_alike_count)
+  (chosen, _) = ladder.choose(pool, known, to_try)
+  Delta { edits: wanted.edits_from(from.packed), carried: chosen[known..] }
 }
 
 // Returns a pool of the old icons and then each picture that they lack, once. Also returns each new
@@ -53,10 +62,26 @@ fn gather(old_icons: [Icon], new_icons: [Icon]) -> (List<Icon>, List<Size>) {
   (pool, numbers)
 }
 
+// For each picture in the pool, finds the old icons that had one of its new names.
+fn namesakes_in(
+  pool: [Icon],
+  old_icons: [Icon],
+  new_icons: [Icon],
+  numbers: [Size],
+) -> List<List<Size>> {
+  old_places = places(old_icons.map(icon => icon.name))
+  var namesakes = List.filled(pool.size, List<Size>())
+  for at, icon in new_icons {
+    if old_places.get(icon.name) is some(place) { namesakes[numbers[at]].push(place) }
+  }
+
+  namesakes
+}
+
 // Returns the new resource's file, having made sure that it unpacks.
 pub fn Delta.rebuild(self, old_file: [u8]) -> List<u8> {
   base = resource.read(old_file)
-  pool = ladder.unpack(base)
+  pool = decode_pool(ladder.unpack(base), @carried)
   wanted = @edits.apply_to(base) else fail Invalid.damaged
   for slot in wanted.slots {
     if slot.picture >= pool.size { fail Invalid.damaged }
@@ -71,6 +96,43 @@ pub fn Delta.rebuild(self, old_file: [u8]) -> List<u8> {
   }
 
   file
+}
+
+// Returns the old icons and then the carried pictures, which it decodes a generation at a time.
+fn decode_pool(take pool: List<Icon>, carried: [Entry]) -> List<Icon> {
+  var children = List.filled(carried.size, List<Size>()), generation = List<Size>()
+  for at, entry in carried {
+    if entry.body.size < codec.min_body_size(entry.shape) { fail Invalid.damaged }
+    if entry.parent is some(parent) and parent >= pool.size {
+      if parent - pool.size >= carried.size { fail Invalid.damaged }
+      children[parent - pool.size].push(at)
+    } else {
+      generation.push(at)
+    }
+  }
+
+  var pictures = List<Picture?>.filled(carried.size, none)
+  while not generation.is_empty() {
+    decoded = parallel.map(generation, at => decode_carried(carried[at], pool, pictures))
+    for index, picture in take decoded { pictures[generation[index]] = picture }
+    generation = generation.flat_map(at => children[at])
+  }
+
+  // A picture on a cycle was never reached.
+  for picture in take pictures {
+    pool.push(Icon { name: "", picture: picture else fail Invalid.damaged })
+  }
+
+  pool
+}
+
+fn decode_carried(entry: Entry, old_icons: [Icon], pictures: [Picture?]) -> Picture {
+  parent = entry.parent else return ladder.decode(entry, none)
+  if parent < old_icons.size { return ladder.decode(entry, old_icons[parent].picture) }
+  ladder.decode(
+    entry,
+    pictures[parent - old_icons.size] else panic("a parent is in an earlier generation"),
+  )
 }
 
 fn write(wanted: Layout, pool: [Icon]) -> List<u8> {

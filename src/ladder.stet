@@ -280,7 +280,7 @@ pub spec fn needs_body(packed: Resource, at: Int, body: [u8]) -> Bool {
   entry.body == body or (entry.parent is some(parent) and needs_body(packed, parent, body))
 }
 
-fn decode(entry: Entry, parent: read Picture?) -> Picture fails Damaged {
+pub fn decode(entry: Entry, parent: read Picture?) -> Picture fails Damaged {
   claim never panics
   claim if succeeds { checksum(result) == entry.checksum }
 

@@ -3,14 +3,15 @@
 //   "ICLP", and a byte for the version
 //   the SHA-256 of the old resource, and that of the new one
 //   a byte that's 0, and the new resource
-//   or a byte that's 1, and the edits that src/layout.stet describes
+//   or a byte that's 1, the edits that src/layout.stet describes, and the pictures that the old
+//       resource lacks, in a resource's format
 //   the CRC-32 of all of the above, lowest byte first
 import crc
 import cursor
-import gzip
 import ./delta { Delta }
 import ./layout { Edits }
 import ./picture
+import ./resource
 
 pub const magic = "ICLP"
 
@@ -40,6 +41,7 @@ pub fn write(patch: Patch) -> List<u8> {
     :delta(found) => {
       file.push(1)
       found.edits.put(edit file)
+      file.extend(resource.write(found.carried))
     }
   }
 
@@ -55,7 +57,12 @@ pub fn read(file: [u8]) -> Patch fails Invalid {
   if file.get(magic.size) is some(stated) and stated != version { fail Invalid.unknown_version }
   sealed = file[..file.size - 4]
   if file.le32(sealed.size) != crc.crc32(0, sealed) { fail Invalid.damaged }
-  read_fields(sealed) catch cursor.Error(_) | gzip.Error(_) { fail Invalid.damaged }
+  read_fields(sealed) catch failure {
+    fail match failure {
+      resource.Invalid(:too_large) => Invalid.too_large
+      else => Invalid.damaged
+    }
+  }
 }
 
 fn read_fields(sealed: [u8]) -> Patch {
@@ -67,8 +74,7 @@ fn read_fields(sealed: [u8]) -> Patch {
     0 => :whole(input.rest)
     1 => {
       edits = Edits.read(edit input)
-      if not input.is_at_end() { fail Invalid.damaged }
-      :delta(Delta { edits })
+      :delta(Delta { edits, carried: resource.read_entries(input.rest) })
     }
     else => fail Invalid.damaged
   }

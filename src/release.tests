@@ -1,3 +1,4 @@
+import crc
 import ./delta { Delta }
 import ./layout { Edits, Slot }
 import ./picture { Shape }
@@ -44,12 +45,19 @@ test "no picture is coded again for a new name or parent, whoever made the old r
   from = each(first(), padded(first()))
   to = release_of(named([icon(6, :dark), icon(6), icon(6), icon(6, :dark)]), each(0, 8))
   file = diff(from, to)
-  expect delta_in(file) is not none and file.size < 120 and apply(from.file, file) == to.file
+  expect delta_in(file)?.carried == [] and apply(from.file, file) == to.file
 }
 
 test "no change needs no edit, even among copies" {
   same = release_of(named([icon(6), icon(12), icon(6), icon(6)]))
   expect delta_in(diff(same, same))?.edits == Edits { removed: [], added: [], revised: [] }
+}
+
+test "a patch carries NEW whole where that's smaller" {
+  (from, to) = (first(), release_of([Icon { name: "a.png", picture: icon(1) }]))
+  file = diff(from, to)
+  expect delta_in(file) is none and delta.between(from, to) is not none
+  expect file.size <= to.file.size + 200 and apply(from.file, file) == to.file
 }
 
 test "a patch fits no other resource, even one with the same icons" {
@@ -123,5 +131,29 @@ test "forged edits are refused" {
   )
 
   // This is before the digest of the result is looked at, which a forger could get right.
-  expect build(first().file, :delta(Delta { edits })) fails _
+  expect build(first().file, :delta(Delta { edits, carried: [] })) fails _
+}
+
+test "forged pictures are refused" {
+  found = delta.between(first(), second()) else panic("pack wrote it")
+  good = found.carried[0]
+  bad = each(
+    Entry { ..good, parent: 3 },
+    Entry { ..good, parent: 5 },
+    Entry { ..good, body: [0x55; 9] },
+    Entry { ..good, shape: Shape { width: 4096, height: 4096, is_deep: true } },
+  )
+  contents = Contents.delta(Delta { ..found, carried: [bad, found.carried[1]] })
+  expect apply(first().file, forged(first(), contents, second().file)) fails :damaged
+}
+
+test "whatever a forger changes, the result is refused or unpacks" (changes: List<(u16, u8)>) {
+  from = release_of(named([icon(3), icon(3, :dark), icon(5)]))
+  to = release_of(named([icon(3), icon(5), icon(5, :dark), icon(2)]))
+  var file = write(from, to, :delta(delta.between(from, to) else panic("pack wrote it")))
+  file.truncate(file.size - 4)
+  for (at, byte) in changes.first_items(2) { file[69 + at % (file.size - 69)] = byte }
+  file.put_le32(crc.crc32(0, file))
+  new_file = build(from.file, patch.read(file).contents) catch _ { return }
+  _ = Release.of(new_file)
 }
