@@ -1,4 +1,5 @@
-"""Writes the index of a resource that `pack` wouldn't. src/resource.stet gives the format."""
+"""Writes what `pack` and `diff` wouldn't. src/resource.stet and src/patch.stet give the formats."""
+import hashlib
 import zlib
 
 # A pattern for one LEB128 number.
@@ -18,4 +19,10 @@ def index(lines, records):
     catalog = b"".join(b"\0%s\0" % name.encode() + b"".join(map(leb128, shape)) for name, *shape in lines)
     deflated = zlib.compress(catalog)[2:-4]
     start = b"ICLD\1" + leb128(len(deflated)) + deflated + records
+    return start + zlib.crc32(start).to_bytes(4, "little")
+
+
+def patch(old, new, contents):
+    """It has the right digests for those two resources, and the right checksum."""
+    start = b"ICLP\1" + hashlib.sha256(old).digest() + hashlib.sha256(new).digest() + contents
     return start + zlib.crc32(start).to_bytes(4, "little")

@@ -11,7 +11,7 @@ import zlib
 sys.dont_write_bytecode = True
 sys.path.insert(0, str(pathlib.Path(__file__).resolve().parent.parent / "demo"))
 from draw_icons import chunk
-from forge import index, leb128
+from forge import index, leb128, patch
 from pixels import pixels
 
 TOO_LARGE = "too large: the limits are 16,384 pixels a side, and 16,777,216 in all"
@@ -46,14 +46,29 @@ def peak_megabytes():
     return resource.getrusage(resource.RUSAGE_CHILDREN).ru_maxrss * unit / 1e6
 
 
+def expect_refusal(*command):
+    result = run(*command)
+    assert peak_megabytes() < 60, peak_megabytes()
+    assert result == (1, "", f"ladder: forged: a picture in it is {TOO_LARGE}\n"), result
+    assert not os.path.exists("out")
+
+
 def expect_refusals():
-    for command in (["get", "forged", "a.png", "out"], ["unpack", "forged", "out"], ["list", "forged"]):
-        result = run(*command)
-        assert peak_megabytes() < 60, peak_megabytes()
-        assert result == (1, "", f"ladder: forged: a picture in it is {TOO_LARGE}\n"), result
-        assert not os.path.exists("out")
+    expect_refusal("get", "forged", "a.png", "out")
+    expect_refusal("unpack", "forged", "out")
+    expect_refusal("list", "forged")
+    expect_refusal("diff", "forged", "small", "out")
+    expect_refusal("diff", "small", "forged", "out")
+
+    # A patch may carry those pictures as a whole resource, or after its edits, which are none.
+    old, new = pathlib.Path("small").read_bytes(), pathlib.Path("forged").read_bytes()
+    for form in (b"\0", b"\1\0\2\3\0\0"):
+        pathlib.Path("forged").write_bytes(patch(old, new, form + new))
+        expect_refusal("apply", "small", "forged", "out")
 
 
+save_black("icons/a.png", 10, 10)
+assert run("pack", "icons", "small")[0] == 0
 pathlib.Path("r").write_text("old")
 for width, height in ((16_777_216, 1), (1, 16_385), (16_385, 1), (16_406, 1), (4097, 4096), (16_384, 16_384)):
     body = b"\xff" * (width * height // 16_384)
@@ -78,6 +93,9 @@ for width, height in ((4096, 4096), (16_384, 1024)):
     save_black("icons/a.png", width, height)
     assert run("pack", "icons", "r")[0] == 0 and run("get", "r", "a.png", "a.png") == (0, "", "")
     assert pixels(pathlib.Path("a.png"))[1] == (b"\0" + b"\0\0\0\xff" * width) * height
+    assert run("diff", "small", "r", "up")[:2] == (0, "changed a.png\n")
+    assert run("apply", "small", "up", "patched") == (0, "", "")
+    assert pathlib.Path("patched").read_bytes() == pathlib.Path("r").read_bytes()
 
     forge(("a.png", width, height, b"\xff" * 1024))
     assert run("get", "forged", "a.png", "out") == (1, "", "ladder: a.png is damaged in the resource\n")
