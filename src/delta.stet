@@ -80,6 +80,8 @@ fn namesakes_in(
 
 // Returns the new resource's file, having made sure that it unpacks.
 pub fn Delta.rebuild(self, old_file: [u8]) -> List<u8> {
+  claim if succeeds { release.unpacks(result) }
+
   base = resource.read(old_file)
   pool = decode_pool(ladder.unpack(base), @carried)
   wanted = @edits.apply_to(base) else fail Invalid.damaged

@@ -154,8 +154,13 @@ spec fn decoding_of(entry: Entry, parent: read Picture?) -> Picture? {
   if decode(entry, parent) returns picture { picture } else { none }
 }
 
+pub spec fn is_undamaged(packed: Resource) -> Bool {
+  every at in 0..packed.entries.size { picture_at(packed, at) is not none }
+}
+
 // Decodes all the icons, a generation at a time.
 pub fn unpack(packed: Resource) -> List<Icon> fails Damaged {
+  claim succeeds == is_undamaged(packed)
   claim if succeeds {
     result.size == packed.entries.size and every at, icon in result {
       icon.name == packed.entries[at].name and picture_at(packed, at) == icon.picture
@@ -201,7 +206,7 @@ fn decode_child(packed: Resource, at: Int, pictures: [Picture?]) -> Picture fail
     known is none or known == picture_at(packed, other)
   }
 
-  claim if succeeds { picture_at(packed, at) == result }
+  claim if succeeds { picture_at(packed, at) == result } else { picture_at(packed, at) is none }
 
   entry = packed.entries[at]
   position = entry.parent else return decode(entry, none)
@@ -211,13 +216,25 @@ fn decode_child(packed: Resource, at: Int, pictures: [Picture?]) -> Picture fail
 // Whether each entry decodes to the picture that has its number in the pool. Unlike `unpack`, this
 // keeps none of them, so many names for one large picture take little memory.
 pub fn decodes_to(packed: Resource, pool: [Icon], numbers: [Size]) -> Bool {
-  numbers.size == packed.entries.size
-    and not parallel
-      .filled_by(numbers.size, at => is_link_right(packed, pool, numbers, at))
-      .has(false)
+  claim if result { is_undamaged(packed) }
+
+  if numbers.size != packed.entries.size { return false }
+  verdicts = parallel.filled_by(numbers.size, at => is_link_right(packed, pool, numbers, at))
+  if verdicts.has(false) { return false }
+  prove every at in 0..numbers.size { link_holds(packed, pool, numbers, at) } by {
+    prove verdicts[at]
+  }
+
+  prove every at in 0..numbers.size { picture_at(packed, at) is not none } by {
+    links_add_up(packed, pool, numbers, at)
+  }
+
+  true
 }
 
 fn is_link_right(packed: Resource, pool: [Icon], numbers: [Size], at: Int) -> Bool {
+  claim if result { link_holds(packed, pool, numbers, at) }
+
   entry = packed.entries[at]
   decoded = (if entry.parent is some(parent) {
     decode(entry, pool[numbers[parent]].picture)

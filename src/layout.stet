@@ -129,8 +129,8 @@ fn read_position(edit input: cursor.Cursor, edit next: Size) -> Size {
 }
 
 fn read_names(deflated: [u8], max_count: Size) -> List<Text> {
-  joined =
-    gzip.decompress(deflated, max_output: max_count * (resource.max_name_size + 1), format: :raw)
+  max_output = Size.of(i128(max_count) * (resource.max_name_size + 1)) else fail Invalid.damaged
+  joined = gzip.decompress(deflated, max_output, format: :raw)
   var input = cursor.new(joined), names = List<Text>()
   while not input.is_at_end() {
     if names.size == max_count { fail Invalid.damaged }

@@ -52,6 +52,9 @@ pub fn write(patch: Patch) -> List<u8> {
 // This notices accidents. It's for `release.apply` to see through a forgery.
 pub fn read(file: [u8]) -> Patch fails Invalid {
   claim never panics
+  claim if succeeds {
+    file.size >= 4 and file.le32(file.size - 4) == crc.crc32(0, file[..file.size - 4])
+  }
 
   if not file.starts_with(magic) { fail Invalid.not_a_patch }
   if file.get(magic.size) is some(stated) and stated != version { fail Invalid.unknown_version }

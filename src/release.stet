@@ -13,7 +13,14 @@ pub type Release {
   pub readonly icons: List<Icon>,
 }
 
+// The index is accepted, names and all, and every icon decodes.
+pub spec fn unpacks(file: [u8]) -> Bool {
+  resource.read(file) returns packed and ladder.is_undamaged(packed)
+}
+
 pub fn Release.of(take file: List<u8>) -> Release {
+  claim if succeeds { result.file == old file and unpacks(result.file) }
+
   packed = resource.read(file)
   icons = ladder.unpack(packed)
   packed.check_folders()
@@ -22,6 +29,10 @@ pub fn Release.of(take file: List<u8>) -> Release {
 
 // Returns the patch's file.
 pub fn diff(from: Release, to: Release) -> List<u8> {
+  // That's checked on each call, since the coder isn't proved.
+  claim apply(from.file, result) returns made and made == to.file
+  claim result.size <= to.file.size + 200
+
   var file = write(from, to, :whole(to.file))
   if delta.between(from, to) is some(found) {
     brief = write(from, to, :delta(found))
@@ -43,6 +54,14 @@ fn gives(old_file: [u8], patch_file: [u8], new_file: [u8]) -> Bool {
 
 // Returns the new resource's file.
 pub fn apply(old_file: [u8], patch_file: [u8]) -> List<u8> fails Invalid {
+  // Whoever made the patch.
+  claim if succeeds { unpacks(result) }
+  claim if succeeds {
+    patch.read(patch_file) returns stated
+      and stated.old_digest == sha256(old_file)
+      and stated.new_digest == sha256(result)
+  }
+
   found = patch.read(patch_file)
   if found.old_digest != sha256(old_file) { fail Invalid.another_resource }
   new_file = build(old_file, found.contents) catch failure {
@@ -54,6 +73,13 @@ pub fn apply(old_file: [u8], patch_file: [u8]) -> List<u8> fails Invalid {
 
   if found.new_digest != sha256(new_file) { fail Invalid.damaged }
   new_file
+}
+
+// A patch takes no other resource, and gives no other, unless SHA-256 has a collision.
+pub proof fn fits_no_other(from: Release, to: Release, other: [u8]) {
+  claim if apply(other, diff(from, to)) returns made {
+    sha256(other) == sha256(from.file) and sha256(made) == sha256(to.file)
+  }
 }
 
 // A forger can get the digests right, so this makes sure that what it returns unpacks.

@@ -103,3 +103,24 @@ proof fn depends_on_line(packed: Resource, line: [Size], step: Int) {
 
   if step > 0 { depends_on_line(packed, line[1..], step - 1) }
 }
+
+spec fn pooled(pool: [Icon], numbers: [Size], at: Int) -> Picture? {
+  (try pool.get(try numbers.get(at))).picture
+}
+
+// The entry decodes to its own picture in the pool, if it's given its parent's.
+spec fn link_holds(packed: Resource, pool: [Icon], numbers: [Size], at: Int) -> Bool {
+  entry = packed.entries.get(at) else return false
+  own = pooled(pool, numbers, at) else return false
+  parent = entry.parent else return decoding_of(entry, none) == own
+  pooled(pool, numbers, parent) is some(source) and decoding_of(entry, source) == own
+}
+
+proof fn links_add_up(packed: Resource, pool: [Icon], numbers: [Size], at: Int) {
+  require 0 <= at < packed.entries.size
+  require every other in 0..packed.entries.size { link_holds(packed, pool, numbers, other) }
+  claim picture_at(packed, at) == pooled(pool, numbers, at)
+  decreases packed.depths[at]
+
+  if packed.entries[at].parent is some(parent) { links_add_up(packed, pool, numbers, parent) }
+}
