@@ -208,6 +208,25 @@ fn get(file: cli.File, name: Str, out: cli.File) {
 }
 
 fn diff(from: cli.File, to: cli.File, out: cli.File) {
+  // It saves the patch from the first file to the second, and replaces neither.
+  claim before release.diff(older, newer) {
+    (any open_release(file) returned opened { file == from and opened == older })
+      and any open_release(file) returned opened { file == to and opened == newer }
+  }
+
+  claim before save(target, contents) {
+    target == out
+      and io.is_same_file(from.path(), out.path()) returned false
+      and io.is_same_file(to.path(), out.path()) returned false
+      and last release.diff returned made
+      and contents == made
+  }
+
+  claim if succeeds { save returned _ }
+
+  // A refusal prints no lines.
+  claim before changes.text(_) { save returned _ }
+
   protect(from, out)
   protect(to, out)
   (old_release, new_release) = (open_release(from), open_release(to))
@@ -219,6 +238,25 @@ fn diff(from: cli.File, to: cli.File, out: cli.File) {
 }
 
 fn apply(from: cli.File, patch: cli.File, out: cli.File) {
+  // Whoever made the patch, what's saved unpacks.
+  claim before save(_, contents) { release.unpacks(contents) }
+
+  // It's what the patch that was read makes of the resource that was read, and replaces neither.
+  claim before save(target, contents) {
+    target == out
+      and io.is_same_file(from.path(), out.path()) returned false
+      and io.is_same_file(patch.path(), out.path()) returned false
+      and any io.read(old_path, _) returned older {
+        old_path == from.path() and any io.read(patch_path, _) returned given {
+          patch_path == patch.path()
+            and release.apply(older, given) returns made
+            and contents == made
+        }
+      }
+  }
+
+  claim if succeeds { save returned _ }
+
   protect(from, out)
   protect(patch, out)
   old_file = io.read(from.path())
@@ -250,6 +288,10 @@ fn open(file: cli.File) -> Resource {
 }
 
 fn open_release(file: cli.File) -> Release {
+  claim if succeeds {
+    any io.read(path, _) returned whole { path == file.path() and result.file == whole }
+  }
+
   contents = io.read(file.path())
   Release.of(contents) catch failure {
     fail match failure {
