@@ -21,6 +21,18 @@ pub data Delta { edits: Edits, carried: List<Entry> }
 
 // Returns none if coding the new resource's pictures again wouldn't give its bytes.
 pub fn between(from: Release, to: Release) -> Delta? {
+  // It carries just the pictures that `gather` adds to the old ones, by the cheapest tree of links.
+  spec gathered = gather(from.icons, to.icons)
+  spec to_try = parents_to_try(gathered.0, from.icons, to.icons, gathered.1)
+  claim if result is some(found) {
+    any tree: List<Entry> {
+      tree.size == from.icons.size + found.carried.size
+        and tree[from.icons.size..] == found.carried
+        and ladder.are_cheapest(tree, gathered.0, from.icons.size, to_try)
+        and ladder.none_costs_more_than_alone(tree, gathered.0, from.icons.size)
+    }
+  }
+
   (pool, numbers) = gather(from.icons, to.icons)
   entries = to.packed.entries
   wanted = Layout {
@@ -33,20 +45,33 @@ pub fn between(from: Release, to: Release) -> Delta? {
 
   if write(wanted, pool) != to.file { return none }
   known = from.icons.size
-  namesakes = namesakes_in(pool, from.icons, to.icons, numbers)
-  to_try = candidates.parents_for_patch(pool, known, namesakes, look_alike_count)
-  (chosen, _) = ladder.choose(pool, known, to_try)
+  (chosen, _) = ladder.choose(pool, known, parents_to_try(pool, from.icons, to.icons, numbers))
   Delta { edits: wanted.edits_from(from.packed), carried: chosen[known..] }
 }
 
 // Returns a pool of the old icons and then each picture that they lack, once. Also returns each new
 // icon's position in that pool.
 fn gather(old_icons: [Icon], new_icons: [Icon]) -> (List<Icon>, List<Size>) {
+  claim result.0.size >= old_icons.size and result.0[..old_icons.size] == old_icons
+  claim are_found(new_icons, result.0, result.1)
+
+  // No picture is coded that the old resource has, under any name, and none is coded twice.
+  claim are_all_new(result.0, old_icons.size)
+
   var pool = copy old_icons, firsts = Map<Picture, Size>(), numbers = List<Size>()
-  for at, icon in reverse old_icons { firsts[icon.picture] = at }
+  for at, icon in reverse old_icons {
+    invariant leads_into(firsts, old_icons)
+    invariant every later in at..old_icons.size { firsts.has(old_icons[later].picture) }
+
+    firsts[icon.picture] = at
+  }
 
   old_places = places(old_icons.map(icon => icon.name))
-  for icon in new_icons {
+  for done, icon in new_icons {
+    invariant pool.size >= old_icons.size and pool[..old_icons.size] == old_icons
+    invariant leads_into(firsts, pool) and every pooled in pool { firsts.has(pooled.picture) }
+    invariant are_found(new_icons[..done], pool, numbers) and are_all_new(pool, old_icons.size)
+
     // An icon that hasn't changed keeps its own number, even if it's a copy, and so needs no edit.
     if old_places.get(icon.name) is some(at) and old_icons[at].picture == icon.picture {
       numbers.push(at)
@@ -62,8 +87,24 @@ fn gather(old_icons: [Icon], new_icons: [Icon]) -> (List<Icon>, List<Size>) {
   (pool, numbers)
 }
 
-// For each picture in the pool, finds the old icons that had one of its new names.
-fn namesakes_in(
+spec fn are_found(icons: [Icon], pool: [Icon], numbers: [Size]) -> Bool {
+  numbers.size == icons.size and every at, number in numbers {
+    number < pool.size and pool[number].picture == icons[at].picture
+  }
+}
+
+spec fn are_all_new(pool: [Icon], known: Size) -> Bool {
+  every at in known..pool.size {
+    every earlier in 0..at { pool[earlier].picture != pool[at].picture }
+  }
+}
+
+spec fn leads_into(positions: Map<Picture, Size>, pool: [Icon]) -> Bool {
+  every picture, at in positions { at < pool.size and pool[at].picture == picture }
+}
+
+// A picture is tried from the old icons that had one of its new names, and from look-alikes.
+fn parents_to_try(
   pool: [Icon],
   old_icons: [Icon],
   new_icons: [Icon],
@@ -75,7 +116,7 @@ fn namesakes_in(
     if old_places.get(icon.name) is some(place) { namesakes[numbers[at]].push(place) }
   }
 
-  namesakes
+  candidates.parents_for_patch(pool, old_icons.size, namesakes, look_alike_count)
 }
 
 // Returns the new resource's file, having made sure that it unpacks.
