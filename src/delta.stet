@@ -2,6 +2,8 @@
 //
 // A delta has none of the new resource's bodies. A body depends only on its picture and its
 // parent's, so whoever has the pictures can code it again.
+part proofs/delta
+
 import parallel
 import ./candidates
 import ./changes { places }
@@ -87,22 +89,6 @@ fn gather(old_icons: [Icon], new_icons: [Icon]) -> (List<Icon>, List<Size>) {
   (pool, numbers)
 }
 
-spec fn are_found(icons: [Icon], pool: [Icon], numbers: [Size]) -> Bool {
-  numbers.size == icons.size and every at, number in numbers {
-    number < pool.size and pool[number].picture == icons[at].picture
-  }
-}
-
-spec fn are_all_new(pool: [Icon], known: Size) -> Bool {
-  every at in known..pool.size {
-    every earlier in 0..at { pool[earlier].picture != pool[at].picture }
-  }
-}
-
-spec fn leads_into(positions: Map<Picture, Size>, pool: [Icon]) -> Bool {
-  every picture, at in positions { at < pool.size and pool[at].picture == picture }
-}
-
 // A picture is tried from the old icons that had one of its new names, and from look-alikes.
 fn parents_to_try(
   pool: [Icon],
@@ -145,6 +131,11 @@ pub fn Delta.rebuild(self, old_file: [u8]) -> List<u8> {
 fn decode_pool(take pool: List<Icon>, carried: [Entry]) -> List<Icon> {
   var children = List.filled(carried.size, List<Size>()), generation = List<Size>()
   for at, entry in carried {
+    invariant are_children(children, carried, pool.size)
+    invariant every root in generation {
+      root < carried.size and is_ready(carried[root], pool.size, [])
+    }
+
     if entry.body.size < codec.min_body_size(entry.shape) { fail Invalid.damaged }
     if entry.parent is some(parent) and parent >= pool.size {
       if parent - pool.size >= carried.size { fail Invalid.damaged }
@@ -156,8 +147,19 @@ fn decode_pool(take pool: List<Icon>, carried: [Entry]) -> List<Icon> {
 
   var pictures = List<Picture?>.filled(carried.size, none)
   while not generation.is_empty() {
+    invariant pictures.size == carried.size
+    invariant every at in generation {
+      at < carried.size and is_ready(carried[at], pool.size, pictures)
+    }
+
     decoded = parallel.map(generation, at => decode_carried(carried[at], pool, pictures))
-    for index, picture in take decoded { pictures[generation[index]] = picture }
+    for index, picture in take decoded {
+      invariant pictures.size == carried.size
+      invariant every done in 0..index { pictures[generation[done]] is not none }
+
+      pictures[generation[index]] = picture
+    }
+
     generation = generation.flat_map(at => children[at])
   }
 
@@ -170,6 +172,9 @@ fn decode_pool(take pool: List<Icon>, carried: [Entry]) -> List<Icon> {
 }
 
 fn decode_carried(entry: Entry, old_icons: [Icon], pictures: [Picture?]) -> Picture {
+  proved require is_ready(entry, old_icons.size, pictures)
+  claim never panics
+
   parent = entry.parent else return ladder.decode(entry, none)
   if parent < old_icons.size { return ladder.decode(entry, old_icons[parent].picture) }
   ladder.decode(
@@ -179,10 +184,15 @@ fn decode_carried(entry: Entry, old_icons: [Icon], pictures: [Picture?]) -> Pict
 }
 
 fn write(wanted: Layout, pool: [Icon]) -> List<u8> {
+  proved require is_in_range(wanted, pool)
+
   resource.write(parallel.filled_by(wanted.slots.size, at => entry_at(wanted, pool, at)))
 }
 
 fn entry_at(wanted: Layout, pool: [Icon], at: Int) -> Entry {
+  proved require is_in_range(wanted, pool) and 0 <= at < wanted.slots.size
+  claim never panics
+
   slot = wanted.slots[at]
   picture = pool[slot.picture].picture
   Entry {

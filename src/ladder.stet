@@ -216,6 +216,7 @@ fn decode_child(packed: Resource, at: Int, pictures: [Picture?]) -> Picture fail
 // Whether each entry decodes to the picture that has its number in the pool. Unlike `unpack`, this
 // keeps none of them, so many names for one large picture take little memory.
 pub fn decodes_to(packed: Resource, pool: [Icon], numbers: [Size]) -> Bool {
+  proved require every number in numbers { number < pool.size }
   claim if result { is_undamaged(packed) }
 
   if numbers.size != packed.entries.size { return false }
@@ -233,6 +234,9 @@ pub fn decodes_to(packed: Resource, pool: [Icon], numbers: [Size]) -> Bool {
 }
 
 fn is_link_right(packed: Resource, pool: [Icon], numbers: [Size], at: Int) -> Bool {
+  proved require 0 <= at < numbers.size and numbers.size == packed.entries.size
+  proved require every number in numbers { number < pool.size }
+  claim never panics
   claim if result { link_holds(packed, pool, numbers, at) }
 
   entry = packed.entries[at]
