@@ -56,7 +56,7 @@ pub fn between(old_icons: [Icon], new_icons: [Icon]) -> List<Change> {
   changes.sorted_by(change => change.name[..])
 }
 
-spec fn have_own_names(icons: [Icon]) -> Bool {
+pub spec fn have_own_names(icons: [Icon]) -> Bool {
   every at in 0..icons.size {
     every earlier in 0..at { icons[earlier].name != icons[at].name }
   }

@@ -224,7 +224,13 @@ fn diff(from: cli.File, to: cli.File, out: cli.File) {
 
   claim if succeeds { save returned _ }
 
-  // A refusal prints no lines.
+  // It compares the same two, and a refusal prints no lines.
+  claim before changes.between(old_icons, new_icons) {
+    last release.diff(older, newer) returned _
+      and old_icons == older.icons
+      and new_icons == newer.icons
+  }
+
   claim before changes.text(_) { save returned _ }
 
   protect(from, out)

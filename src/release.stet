@@ -1,5 +1,6 @@
 // Makes the patch from one release's resource to the next, and applies it.
 import sha256 { sha256 }
+import ./changes
 import ./delta
 import ./ladder
 import ./patch { Contents, Invalid, Patch }
@@ -12,6 +13,7 @@ pub type Release {
   pub readonly packed: Resource,
   pub readonly icons: List<Icon>,
 }
+  claim changes.have_own_names(@icons)
 
 // The index is accepted, names and all, and every icon decodes.
 pub spec fn unpacks(file: [u8]) -> Bool {
@@ -20,6 +22,9 @@ pub spec fn unpacks(file: [u8]) -> Bool {
 
 pub fn Release.of(take file: List<u8>) -> Release {
   claim if succeeds { result.file == old file and unpacks(result.file) }
+  claim if succeeds {
+    result.packed == resource.read(result.file) and result.icons == ladder.unpack(result.packed)
+  }
 
   packed = resource.read(file)
   icons = ladder.unpack(packed)
