@@ -35,7 +35,6 @@ pub fn between(old_icons: [Icon], new_icons: [Icon]) -> List<Change> {
   }
 
   for done, icon in new_icons {
-    invariant every change in changes { is_so(change, old_icons, new_icons) }
     invariant every change: Change {
       if is_so(
         change,

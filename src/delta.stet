@@ -62,17 +62,14 @@ fn gather(old_icons: [Icon], new_icons: [Icon]) -> (List<Icon>, List<Size>) {
 
   var pool = copy old_icons, firsts = Map<Picture, Size>(), numbers = List<Size>()
   for at, icon in reverse old_icons {
-    invariant leads_into(firsts, old_icons)
     invariant every later in at..old_icons.size { firsts.has(old_icons[later].picture) }
 
     firsts[icon.picture] = at
   }
 
   old_places = places(old_icons.map(icon => icon.name))
-  for done, icon in new_icons {
-    invariant pool.size >= old_icons.size and pool[..old_icons.size] == old_icons
+  for icon in new_icons {
     invariant leads_into(firsts, pool) and every pooled in pool { firsts.has(pooled.picture) }
-    invariant are_found(new_icons[..done], pool, numbers) and are_all_new(pool, old_icons.size)
 
     // An icon that hasn't changed keeps its own number, even if it's a copy, and so needs no edit.
     if old_places.get(icon.name) is some(at) and old_icons[at].picture == icon.picture {
@@ -147,14 +144,12 @@ fn decode_pool(take pool: List<Icon>, carried: [Entry]) -> List<Icon> {
 
   var pictures = List<Picture?>.filled(carried.size, none)
   while not generation.is_empty() {
-    invariant pictures.size == carried.size
     invariant every at in generation {
       at < carried.size and is_ready(carried[at], pool.size, pictures)
     }
 
     decoded = parallel.map(generation, at => decode_carried(carried[at], pool, pictures))
     for index, picture in take decoded {
-      invariant pictures.size == carried.size
       invariant every done in 0..index { pictures[generation[done]] is not none }
 
       pictures[generation[index]] = picture

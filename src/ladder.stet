@@ -222,9 +222,7 @@ pub fn decodes_to(packed: Resource, pool: [Icon], numbers: [Size]) -> Bool {
   if numbers.size != packed.entries.size { return false }
   verdicts = parallel.filled_by(numbers.size, at => is_link_right(packed, pool, numbers, at))
   if verdicts.has(false) { return false }
-  prove every at in 0..numbers.size { link_holds(packed, pool, numbers, at) } by {
-    prove verdicts[at]
-  }
+  prove every at in 0..numbers.size { link_holds(packed, pool, numbers, at) }
 
   prove every at in 0..numbers.size { picture_at(packed, at) is not none } by {
     links_add_up(packed, pool, numbers, at)
