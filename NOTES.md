@@ -2,8 +2,8 @@
 
 ## Open questions about the spec
 1. **May a forged patch use up the memory?** The ticket says that none may crash `apply`, but the
-   number of pictures has no limit, so a small honest patch can stand for a huge resource too. I
-   added no limit. A patch can ask for as many pixels a byte as a resource can.
+   number of pictures has no limit, so a small honest patch can stand for a huge resource too, as
+   when it gives one large picture thousands of names. I added no limit.
 2. **Is a name that only some disks can hold "a resource that `unpack` would refuse"?** On Linux,
    `unpack` can't write a part of a name that's over 255 bytes, and exits with 2. I took that as the
    disk's refusal, so `diff` and `apply` accept such a name.

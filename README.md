@@ -19,7 +19,7 @@ the original's other chunks, such as a color profile.
 
 A picture may have at most 16,384 pixels a side, and 16,777,216 in all, as 4096x4096 and 16384x1024
 do. Every command refuses a larger one. The number of pictures has no limit, so many large pictures,
-or a forged catalog, can still take much memory.
+or a forged catalog or patch, can still take much memory.
 
 The exit code is 1 for a damaged or refused input or an unknown icon, and 2 for a wrong command line
 or a file that can't be read or written.
@@ -37,6 +37,45 @@ takes about 10 bytes a pixel. These cost more:
 - A link reads all of its parent. So one picture that's 4,096 pixels square adds 10 s to packing a
   thousand small ones, if they all try it.
 
+## A release, from start to end
+Keep each resource that you publish, since a patch fits only the very bytes that it was made from.
+
+    ./ladder pack tmp/icons tmp/1.ladder                        # the release that users have
+
+    cp tmp/icons/dark/16/mail.png tmp/icons/light/16/mail.png   # edit the icons
+    mv tmp/icons/dark/64/done.png tmp/icons/dark/64/ok.png
+
+    ./ladder pack tmp/icons tmp/2.ladder
+    ./ladder diff tmp/1.ladder tmp/2.ladder tmp/1-2.patch
+    sha256sum tmp/2.ladder
+
+`diff` prints a line for each name that differs, and then the counts on standard error:
+
+    removed dark/64/done.png
+    added dark/64/ok.png
+    changed light/16/mail.png
+    1 added, 1 changed, 1 removed: the patch has 116 bytes
+
+Publish the patch and the checksum, and the whole resource for new users. Whoever has the first
+release then runs:
+
+    ./ladder apply tmp/1.ladder tmp/1-2.patch tmp/mine.ladder
+    sha256sum tmp/mine.ladder                                   # it's the published one
+
+That's the new resource byte for byte, so the next release's patch applies to it. A patch isn't
+signed, so it's the published checksum that shows whose icons these are. Given another resource or a
+damaged patch, `apply` exits with 1 and leaves any old output as it was. Neither command writes over
+one of its inputs, which exits with 2.
+
+| From Adwaita, which packs to 1,250,796 | Patch | `diff` | `apply` |
+|-|-:|-:|-:|
+| No change | 91 | 2.7 s | 1.2 s |
+| The middle pixel of each of the 74 icons in 512x512 | 2,534 | 4.8 s | 1.3 s |
+| Removing 512x512 | 292 | 1.9 s | 0.9 s |
+| Renaming 48x48 to 48 | 14,129 | 2.7 s | 1.2 s |
+
+There `diff` takes about 530 MB, and `apply` 160 MB. slow/adwaita.py measures the sizes and times.
+
 ## How it works
 1. **Candidates** are picked by thumbnail: larger and smaller pictures that look alike, and those of
    the same size with the same outline (src/candidates.stet).
@@ -46,6 +85,12 @@ takes about 10 bytes a pixel. These cost more:
    nearby edges (src/forecast.stet).
 3. **The cheapest tree** of those links is found by Edmonds' algorithm (src/tree.stet).
 4. **The file** has an index, and then a body for each picture (src/resource.stet).
+
+A body depends only on its picture and its parent's. So **a patch** carries just the pictures that
+the old resource lacks, and the names and parents that differ, and `apply` codes all the bodies
+again (src/delta.stet). Each new picture is tried alone, from the old picture of the same name, and
+from 8 look-alikes, and the same search finds the cheapest tree. A patch carries the new resource
+whole where that's smaller, or where coding it again wouldn't give its bytes.
 
 ## What's proved, checked and tested
 **Checked on every `pack`.** The coder and the search aren't proved right, so `pack` checks them. If
@@ -93,3 +138,36 @@ with its CRC-32. That catches accidents, but not a forger.
 - `pack` and `unpack` don't overwrite their input, even through a link, and a crash during `pack`
   leaves the old resource or the new one. After a crash during `unpack`, running it again finishes
   the job, and once it has succeeded the icons survive a power cut.
+
+### Patches
+**Checked on every `diff`.** It applies its own patch, and would panic and write nothing if that
+didn't give exactly the new resource's bytes. It's proved that no patch is saved without that check.
+That it never fails is only tested.
+
+**Checked on every `apply`.** It's proved that nothing is saved unless all of these hold:
+- The patch matches its CRC-32, and the old resource and the result match the two SHA-256 digests in
+  it. So a patch from `diff` takes no other resource and gives no other, short of a collision.
+- Whoever made the patch, the result's index is accepted and every icon in it decodes, so it has all
+  that's proved above of an accepted resource. That no name in it is another's folder is only
+  tested.
+
+**Proved.**
+- No patch is over 200 bytes larger than the new resource.
+- The changes that `diff` finds are just the names that were added, changed or removed, in order.
+  That each is printed once, and how it's shown, are only tested.
+- The pictures that are picked for a patch include none that the old resource has, under any name,
+  and none twice. No other tree of their candidate links would cost less, which is checked on every
+  call as it is for `pack`, and none costs more than alone. Picking the candidates, and that a patch
+  holds just that tree unless the whole resource is needed or smaller, are only tested.
+- Reading a patch never panics, whatever its bytes are. Nor does applying its edits, or decoding or
+  coding any one picture, whatever numbers and parents it gives. No picture that's over the limits
+  is decoded. That the rest of `apply` never panics is only tested, and it can run out of memory.
+- `diff` and `apply` save only to the file that you named, and first make sure that it's neither of
+  their inputs.
+
+**Only tested.**
+- Patches for Adwaita keep to their budgets of size and time (slow/adwaita.py, run by hand).
+- The same two resources give the same patch, on one core or on many.
+- Each refusal has its message and exit code, and prints no lines. A patch is refused if it's cut
+  short anywhere, or if a bit in any one byte is flipped.
+- A crash leaves the old patch or resource, or the whole new one.
