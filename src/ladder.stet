@@ -206,7 +206,8 @@ fn decode_child(packed: Resource, at: Int, pictures: [Picture?]) -> Picture fail
     known is none or known == picture_at(packed, other)
   }
 
-  claim if succeeds { picture_at(packed, at) == result } else { picture_at(packed, at) is none }
+  claim if succeeds { picture_at(packed, at) == result }
+  claim if fails { not is_undamaged(packed) }
 
   entry = packed.entries[at]
   position = entry.parent else return decode(entry, none)
