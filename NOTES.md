@@ -1,12 +1,12 @@
 # Notes
 
 ## Open questions about the spec
-1. **May a forged patch use up the memory?** The ticket says that none may crash `apply`, but the
-   number of pictures has no limit, so a small honest patch can stand for a huge resource too, as
-   when it gives one large picture thousands of names. I added no limit.
-2. **Is a name that only some disks can hold "a resource that `unpack` would refuse"?** On Linux,
-   `unpack` can't write a part of a name that's over 255 bytes, and exits with 2. I took that as the
-   disk's refusal, so `diff` and `apply` accept such a name.
+1. **Should `--prune` remove the resource itself,** if that's in FOLDER under a name that ends in
+   .png? The ticket makes it stale, but rule 7 protects an input. So it unpacks, names that file,
+   removes nothing and exits with 2.
+2. **What's "exactly that name" on a disk that ignores case?** There A.png is written into an old
+   a.png, which may keep its spelling. Removing that would lose the icon, so `--prune` leaves it, and
+   doesn't rename it. If two of the icons are one file there, it removes nothing and exits with 2.
 
 ## Rules that must always hold
 1. I get every channel of every pixel back exactly, even the color under a transparent pixel, and
@@ -16,7 +16,8 @@
 4. No icon costs more than it would if it were stored alone.
 5. To get one icon, only it and its ancestors are decoded.
 6. A damaged file gives me an error, never a wrong picture or a crash.
-7. Unpacking writes nothing outside the folder that I named, and no command overwrites its input.
+7. Unpacking writes nothing outside the folder that I named, and no command overwrites or removes
+   its input.
 8. Unpacking never creates or replaces a file whose name doesn't end in .png, whoever made the
    resource.
 9. No command decodes a picture over the limits, and no damaged or forged body of one within them
@@ -24,6 +25,10 @@
 10. Applying a patch to the resource that it was made from gives exactly the new resource's bytes.
 11. A wrong resource or a damaged patch gives an error and writes nothing.
 12. Whoever made the patch, what `apply` writes is a resource that unpacks.
+13. Once `--prune` has succeeded, the PNG files in the folder are exactly the resource's icons.
+14. `--prune` never removes a file whose name doesn't end in .png.
+15. Nothing is removed until all the icons are safely written, so a resource that's refused removes
+    nothing.
 
 ## Other rules
 - A picture is its pixels and its name. A PNG's other chunks (text, gamma, color profile) are
@@ -51,9 +56,22 @@
 - `--links 0` stores every picture alone, even a copy, and an N as large as the set gives the
   cheapest of all trees.
 - The same pictures, names and `--links` give the same file, on any number of cores.
-- `unpack` replaces files of the same names, leaves others alone, and follows no link. If it's
-  interrupted, only some icons may be there, and running it again finishes the job. Until then,
-  a power cut may have left some of those files empty or incomplete.
+- `unpack` replaces files of the same names, follows no link, and without `--prune` leaves other
+  files alone. If it's interrupted, only some icons may be there, and running it again finishes the
+  job. Until then, a power cut may have left some of those files empty or incomplete.
+- `unpack --prune` then removes every stale file: one in or below FOLDER whose name ends in .png, in
+  any case, and isn't exactly an icon's. Its contents don't matter.
+- To `--prune`, a link is a file under its own name, even if it leads to a folder or to nothing, and
+  what it leads to isn't touched. A folder, a pipe, a socket or a device is never stale.
+- `--prune` prints `removed NAME` as it removes each file, with NAME relative to FOLDER, ordered and
+  shown as in `diff`. With nothing stale it prints nothing, and it exits with 0 either way.
+- A folder that `--prune` empties goes too, and so on upward, with no line. FOLDER stays, and so
+  does a folder that was already empty, even if a run that failed or was interrupted left it so.
+- `--prune` stops at the first file or folder that it can't remove, names it and exits with 2. After
+  that or an interruption, running it again removes the remaining stale files. Once it has
+  succeeded, a power cut brings none back.
+- `--prune` removes nothing, and exits with 2, if it can't list a folder or write an icon. That's so
+  even if a stale file is what's in the way, as a.png is of a.png/b.png.
 - A resource with any damaged icon can't be unpacked, but `get` still gives the icons that don't
   descend from that one. `list` reads only the index, so it doesn't notice a damaged icon.
 - `unpack`, `get` and `list` refuse a resource in which any name doesn't end in .png, in any case.
@@ -64,6 +82,8 @@
   even if `get` asks for another icon. They decode nothing and write nothing. Like `pack`, they exit
   with 1, say that the picture is "too large", and give the limits.
 - An icon's name has at most 4,096 bytes, and a resource with a longer one is refused as damaged.
+- A name that only some disks can hold is the disk's refusal: `unpack` exits with 2 there, and
+  `diff` and `apply` accept it.
 - A resource or a patch of another version is refused. The models' constants are part of the format.
 - `diff` prints `added NAME`, `changed NAME` or `removed NAME` for each name that differs, once the
   patch is saved. The order is that of the names' bytes in a resource, where a byte that isn't UTF-8
