@@ -19,10 +19,12 @@ the original's other chunks, such as a color profile.
 
 A picture may have at most 16,384 pixels a side, and 16,777,216 in all, as 4096x4096 and 16384x1024
 do. Every command refuses a larger one. The number of pictures has no limit, so many large pictures,
-or a forged catalog or patch, can still take much memory.
+or a forged catalog or patch, can still use up the memory.
 
 The exit code is 1 for a damaged or refused input or an unknown icon, and 2 for a wrong command line
-or a file that can't be read or written.
+or a file that can't be read or written. A name that only some disks can hold, such as one with a
+part over 255 bytes, is the disk's refusal and no fault of the resource. So `unpack` exits with 2 on
+such a disk, and `diff` and `apply` accept the name.
 
 | Set | As PNG | Each alone | Packed | `pack` | `unpack` |
 |-|-:|-:|-:|-:|-:|
