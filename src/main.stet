@@ -3,7 +3,7 @@ import cli
 import io
 import parallel
 import system
-import ./changes
+import ./changes { Change }
 import ./codec
 import ./ladder
 import ./listing
@@ -11,11 +11,12 @@ import ./picture { Icon }
 import ./png
 import ./release { Release }
 import ./resource { Resource }
+import ./stale
 
 // Packs all the sizes and themes of a set of icons into one small file, and loses nothing.
 type Command =
   | pack(folder: cli.File, resource: cli.File, Effort)  // pack the PNG files in and below FOLDER
-  | unpack(resource: cli.File, folder: cli.File)  // write all the icons into FOLDER
+  | unpack(resource: cli.File, folder: cli.File, Tidying)  // write all the icons into FOLDER
   | get(resource: cli.File, name: Text, out: cli.File)  // write one icon to the PNG file OUT
   | list(resource: cli.File)  // show what each icon costs, and its parent
   | diff(old: cli.File, new: cli.File, patch: cli.File)  // write the patch from OLD to NEW
@@ -25,16 +26,21 @@ data Effort {
   links: Size = 8,  // try predicting each picture from N others
 }
 
+data Tidying {
+  prune: Bool,  // then remove the PNG files in and below FOLDER that aren't in RESOURCE
+}
+
 Command is cli.Cli
 Effort is cli.Cli { links as "--links N" }
+Tidying is cli.Cli
 
 // An input isn't what it should be.
 data BadInput { message: Text }
 
 data WouldOverwrite { name: Text }
 
-// A file is written in only these two ways, which have claims below.
-claim never uses files except [files.read, save, unpack]
+// A file is written in only two ways, and removed in only one. Each has claims below.
+claim never uses files except [files.read, save, unpack, prune]
 claim never uses save except [pack, get, diff, apply]
 
 fn main() -> u8 {
@@ -58,7 +64,10 @@ fn report(exit_code: u8, message: Str) -> u8 {
 fn run(command: Command) {
   match command {
     :pack(folder, out, effort) => pack(folder, out, effort.links)
-    :unpack(file, folder) => unpack(file, folder)
+    :unpack(file, folder, tidying) => {
+      icons = unpack(file, folder)
+      if tidying.prune { prune(folder, icons) }
+    }
     :get(file, name, out) => get(file, name, out)
     :list(file) => io.with_stdout(add => add(listing.text(open(file))))
     :diff(from, to, out) => diff(from, to, out)
@@ -133,7 +142,8 @@ fn icons_in(files: [(Text, List<u8>)]) -> List<Icon> {
   })
 }
 
-fn unpack(file: cli.File, folder: cli.File) {
+// Returns the icons that it wrote.
+fn unpack(file: cli.File, folder: cli.File) -> List<Icon> {
   // Nothing is written until every icon has been decoded and checked.
   claim before io.Folder.open_or_create(_) { ladder.unpack returned _ }
   claim before ladder.unpack(packed) { last open(file) returned opened and packed == opened }
@@ -179,6 +189,23 @@ fn unpack(file: cli.File, folder: cli.File) {
     }
 
     target.save(icon.name, contents[at], durable: false)
+  }
+
+  target.sync_tree()
+  icons
+}
+
+// Removes every PNG file from the folder but those icons, which have just been written there.
+fn prune(folder: cli.File, icons: [Icon]) {
+  target = io.Folder.open_to_edit(folder.path())
+  entries = target.walk(enter: _ => true)
+  stale_files = stale.among(entries, Set.of(icons.map(icon => icon.name)))
+  if stale_files.is_empty() { return }
+  for entry in stale_files {
+    target.remove(entry.name, durable: false)
+
+    // The line isn't buffered, so that a run that's cut short has still said what it removed.
+    io.write_stdout(changes.text([Change { kind: :removed, name: entry.name }]))
   }
 
   target.sync_tree()

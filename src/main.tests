@@ -1,8 +1,8 @@
 // These tests run the real main on a simulated machine.
 import codec as text_codec
 import server/scenarios {
-  CommandResult, check_all_or_nothing, check_concurrent, read_file, read_file_bytes, run_command,
-  write_file,
+  CommandResult, check_all_or_nothing, check_concurrent, main_host, read_file, read_file_bytes,
+  run_command, write_file,
 }
 import ./picture { Picture, Shape }
 import ./plain_png { Recipe, formats }
@@ -130,7 +130,7 @@ test "a resource is refused if any name doesn't end in .png" with scenarios {
   scenarios.run(main, autostart: false, () => {
     write_file("r", resource.write(names.map(name => blank(name))))
     write_file("project/.git/config", "kept")
-    for command in ["unpack r project", "get r a.png out", "list r"] {
+    for command in ["unpack r project", "unpack r project --prune", "get r a.png out", "list r"] {
       expect run_command(command) == refusal(1, `r: a name in it doesn't end in ".png"`)
     }
 
@@ -354,5 +354,80 @@ test "a patch can be applied while it's made again" with scenarios {
   with_foreign_resources(() => {
     expect run_command("diff r1 twin up").exit_code == 0
     check_concurrent("diff r1 r2 up", "apply r1 up out")
+  })
+}
+
+fn write_files(folder: Str, names: [Text]) {
+  for name in names { write_file("{folder}/{name}", "old") }
+}
+
+// Returns the names of the files in and below a folder, in order.
+fn files_in(folder: Str) -> List<Text> {
+  var paths = List<Text>()
+  main_host().edit_disk(disk => { paths = disk.files.keys() })
+  paths.filter_map(path => Text(try path.strip_prefix("{folder}/"))).sorted()
+}
+
+test "--prune removes the icons that a release dropped, and says which" with scenarios {
+  with_foreign_resources(() => {
+    write_files("icons", ["48/apps/old.png", "48.png", "Z.PNG", "extra/b.png"])
+    write_files("icons", ["index.theme", "extra/b.png.bak"])
+    expect run_command("unpack r1 icons") == CommandResult {}
+    expect run_command("unpack bad icons --prune") == refusal(1, "d.png is damaged in the resource")
+    expect run_command("unpack r2 icons --prune") == CommandResult {
+      stdout: "removed 48.png\nremoved 48/apps/old.png\nremoved Z.PNG\nremoved a.png\n"
+        + "removed extra/b.png\n",
+    }
+
+    expect run_command("unpack r2 icons --prune") == CommandResult {}
+    expect files_in("icons")
+      == ["b.png", "c.png", "d.png", "e.png", "extra/b.png.bak", "index.theme"]
+    expect run_command("list icons/extra/b.png.bak")
+      == refusal(1, "icons/extra/b.png.bak: it isn't an icon resource")
+    expect run_command("pack icons again").exit_code == 0
+    expect run_command("diff r2 again none") is CommandResult { exit_code: 0, stdout: "", .. }
+  })
+}
+
+test "--prune goes by the exact name, and shows it as diff does" with scenarios {
+  with_resource(() => {
+    write_files("out", ["8.png", "4/A.png", "a.png", ".png", "a\n\u{1b}[8m.png", "png", "a.png "])
+    expect run_command("unpack r out --prune").stdout.lines() == [
+      "removed .png",
+      "removed 4/A.png",
+      "removed 8.png",
+      "removed a\u{fffd}\u{fffd}[8m.png",
+      "removed a.png",
+    ]
+    expect files_in("out") == ["4/a.png", "4/dark/a.png", "8.PNG", "a.png ", "png"]
+  })
+}
+
+test "--prune removes nothing unless every icon was written" with scenarios {
+  with_resource(() => {
+    write_files("out", ["0.png", "8.PNG/in the way.png"])
+    expect run_command("unpack r out --prune") == refusal(2, "out/8.PNG: it's a folder")
+    expect read_file("out/0.png") == "old" and read_file("out/8.PNG/in the way.png") == "old"
+  })
+}
+
+fn has_every_icon(folder: Str) -> Bool {
+  ladder_of_icons().all(wanted => picture_in("{folder}/{wanted.name}") == wanted.picture)
+}
+
+test "whatever fails, icons are safe before any file goes, and pruning again finishes the job"
+    with scenarios {
+  dropped: List<Text> = ["2/dark/a.png", "4/b.png", "9.png"]
+  with_resource(() => {
+    write_files("out", dropped + ["4/a.png", "4/notes"])
+    var is_done = false
+    simulate(() => { is_done = run_command("unpack r out --prune").exit_code == 0 })
+    scenarios.power_loss()
+    expect has_every_icon("out") or dropped.all(name => read_file("out/{name}") == "old")
+    if not is_done { expect run_command("unpack r out --prune").exit_code == 0 }
+
+    scenarios.power_loss()
+    expect has_every_icon("out")
+    expect files_in("out") == ["4/a.png", "4/dark/a.png", "4/notes", "8.PNG"]
   })
 }
