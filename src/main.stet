@@ -206,9 +206,18 @@ fn prune(folder: cli.File, icons: [Icon]) {
 
     // The line isn't buffered, so that a run that's cut short has still said what it removed.
     io.write_stdout(changes.text([Change { kind: :removed, name: entry.name }]))
+    remove_empty_folders_above(target, entry.name)
   }
 
   target.sync_tree()
+}
+
+fn remove_empty_folders_above(target: io.Folder, name: Str) {
+  var below = name
+  while below.cut_last('/') is (above, some(_)) {
+    if not target.remove_folder_if_empty(above, durable: false) { return }
+    below = above
+  }
 }
 
 fn get(file: cli.File, name: Str, out: cli.File) {

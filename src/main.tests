@@ -1,5 +1,6 @@
 // These tests run the real main on a simulated machine.
 import codec as text_codec
+import file_details
 import server/scenarios {
   CommandResult, check_all_or_nothing, check_concurrent, main_host, read_file, read_file_bytes,
   run_command, write_file,
@@ -363,8 +364,7 @@ fn write_files(folder: Str, names: [Text]) {
 
 // Returns the names of the files in and below a folder, in order.
 fn files_in(folder: Str) -> List<Text> {
-  var paths = List<Text>()
-  main_host().edit_disk(disk => { paths = disk.files.keys() })
+  paths = main_host().edit_disk(disk => disk.files.keys())
   paths.filter_map(path => Text(try path.strip_prefix("{folder}/"))).sorted()
 }
 
@@ -384,6 +384,7 @@ test "--prune removes the icons that a release dropped, and says which" with sce
       == ["b.png", "c.png", "d.png", "e.png", "extra/b.png.bak", "index.theme"]
     expect run_command("list icons/extra/b.png.bak")
       == refusal(1, "icons/extra/b.png.bak: it isn't an icon resource")
+    expect run_command("pack icons/48 gone") == refusal(2, "icons/48: no such file or folder")
     expect run_command("pack icons again").exit_code == 0
     expect run_command("diff r2 again none") is CommandResult { exit_code: 0, stdout: "", .. }
   })
@@ -429,5 +430,59 @@ test "whatever fails, icons are safe before any file goes, and pruning again fin
     scenarios.power_loss()
     expect has_every_icon("out")
     expect files_in("out") == ["4/a.png", "4/dark/a.png", "4/notes", "8.PNG"]
+  })
+}
+
+fn is_folder(path: Str) -> Bool { main_host().edit_disk(disk => disk.is_folder(path)) }
+
+test "--prune removes the folders that it empties, and no others" with scenarios {
+  with_resource(() => {
+    write_files("out", ["a/b/c/1.png", "a/b/2.png", "a/d.png/3.png", "e/4.png", "f/g/5.png", "f/h"])
+    io.make_folders("out/e/empty")
+    io.make_folders("out/empty.png")
+    expect run_command("unpack r out --prune") == CommandResult {
+      stdout: "removed a/b/2.png\nremoved a/b/c/1.png\nremoved a/d.png/3.png\nremoved e/4.png\n"
+        + "removed f/g/5.png\n",
+    }
+
+    expect not is_folder("out/a") and not is_folder("out/f/g")
+    expect is_folder("out/e/empty") and is_folder("out/empty.png") and read_file("out/f/h") == "old"
+  })
+}
+
+test "the folder that was named stays, even if --prune empties it" with scenarios {
+  scenarios.run(main, autostart: false, () => {
+    write_file("r", resource.write([]))
+    write_files("out", ["a/b.png"])
+    expect run_command("unpack r out --prune") == CommandResult { stdout: "removed a/b.png\n" }
+    expect is_folder("out") and not is_folder("out/a")
+  })
+}
+
+test "--prune names what it can't remove, and the next run removes the rest" with scenarios {
+  (second, refused, lines_before, lines_after) = each(
+    ("b/2.png", "b/2.png", "removed a/1.png\n", "removed b/2.png\nremoved c.png\n"),
+    ("b/d/2.png", "b/d", "removed a/1.png\nremoved b/d/2.png\n", "removed c.png\n"),
+  )
+
+  with_resource(() => {
+    write_files("out", ["a/1.png", second, "c.png"])
+    file_details.chmod("out/b", 0o555)
+    expect run_command("unpack r out --prune")
+      == CommandResult { ..refusal(2, "out/{refused}: access is denied"), stdout: lines_before }
+    expect not is_folder("out/a")
+
+    file_details.chmod("out/b", 0o755)
+    expect run_command("unpack r out --prune") == CommandResult { stdout: lines_after }
+  })
+}
+
+test "a folder that isn't emptied needn't be removable" with scenarios {
+  with_resource(() => {
+    write_files("out", ["locked/a/1.png", "locked/a/notes", "mounted/2.png", "mounted/notes"])
+    file_details.chmod("out/locked", 0o555)
+    main_host().edit_disk(disk => disk.mount("out/mounted"))
+    expect run_command("unpack r out --prune")
+      == CommandResult { stdout: "removed locked/a/1.png\nremoved mounted/2.png\n" }
   })
 }
