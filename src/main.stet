@@ -1,5 +1,6 @@
 // The command. This is the only module that touches files.
 import cli
+import file_details
 import io
 import parallel
 import system
@@ -38,6 +39,7 @@ Tidying is cli.Cli
 data BadInput { message: Text }
 
 data WouldOverwrite { name: Text }
+data WouldRemove { name: Text }
 
 // A file is written in only two ways, and removed in only one. Each has claims below.
 claim never uses files except [files.read, save, unpack, prune]
@@ -50,6 +52,7 @@ fn main() -> u8 {
       BadInput(bad) => report(1, bad.message)
       ladder.Damaged(icon) => report(1, icon.message())
       WouldOverwrite(input) => report(2, "{input.name} is an input, so it can't be written to")
+      WouldRemove(input) => report(2, "{input.name} is an input, so it can't be removed")
       io.Error(e) => report(2, e.unquoted())
     }
   }
@@ -66,7 +69,7 @@ fn run(command: Command) {
     :pack(folder, out, effort) => pack(folder, out, effort.links)
     :unpack(file, folder, tidying) => {
       icons = unpack(file, folder)
-      if tidying.prune { prune(folder, icons) }
+      if tidying.prune { prune(file, folder, icons) }
     }
     :get(file, name, out) => get(file, name, out)
     :list(file) => io.with_stdout(add => add(listing.text(open(file))))
@@ -195,12 +198,13 @@ fn unpack(file: cli.File, folder: cli.File) -> List<Icon> {
   icons
 }
 
-// Removes every PNG file from the folder but those icons, which have just been written there.
-fn prune(folder: cli.File, icons: [Icon]) {
+// Removes every PNG file from the folder but those icons, which were just unpacked from `file`.
+fn prune(file: cli.File, folder: cli.File, icons: [Icon]) {
   target = io.Folder.open_to_edit(folder.path())
   entries = target.walk(enter: _ => true)
   stale_files = stale.among(entries, Set.of(icons.map(icon => icon.name)))
   if stale_files.is_empty() { return }
+  protect_from_removal(file, target, stale_files)
   for entry in stale_files {
     target.remove(entry.name, durable: false)
 
@@ -210,6 +214,18 @@ fn prune(folder: cli.File, icons: [Icon]) {
   }
 
   target.sync_tree()
+}
+
+// If the input was named by a link, this protects both the link and the file that it leads to.
+fn protect_from_removal(input: cli.File, target: io.Folder, entries: [io.Entry]) {
+  for follow in [true, false] {
+    found = file_details.metadata(input.path(), follow) else continue
+    for entry in entries {
+      if entry.stat.device == found.device and entry.stat.inode == found.inode {
+        fail WouldRemove { name: target.name_of(entry.name) }
+      }
+    }
+  }
 }
 
 fn remove_empty_folders_above(target: io.Folder, name: Str) {

@@ -1,6 +1,5 @@
 // These tests run the real main on a simulated machine.
 import codec as text_codec
-import file_details
 import server/scenarios {
   CommandResult, check_all_or_nothing, check_concurrent, main_host, read_file, read_file_bytes,
   run_command, write_file,
@@ -484,5 +483,19 @@ test "a folder that isn't emptied needn't be removable" with scenarios {
     main_host().edit_disk(disk => disk.mount("out/mounted"))
     expect run_command("unpack r out --prune")
       == CommandResult { stdout: "removed locked/a/1.png\nremoved mounted/2.png\n" }
+  })
+}
+
+test "--prune doesn't remove its input, or the link that named it" with scenarios {
+  (input, protected) = each(("out/r.png", "r.png"), ("to_inside", "r.png"), ("out/s.png", "s.png"))
+  with_resource(() => {
+    for name in ["r.png", "s"] { write_file("out/{name}", read_file_bytes("r") else []) }
+    file_details.make_symlink("out/r.png", "to_inside")
+    file_details.make_symlink("s", "out/s.png")
+    write_file("out/0.png", "old")
+    expect run_command("unpack {input} out --prune")
+      == refusal(2, "out/{protected} is an input, so it can't be removed")
+    expect run_command("list {input}") == run_command("list r")
+    expect read_file("out/0.png") == "old"
   })
 }
