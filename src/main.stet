@@ -202,7 +202,7 @@ fn unpack(file: cli.File, folder: cli.File) -> List<Icon> {
 fn prune(file: cli.File, folder: cli.File, icons: [Icon]) {
   target = io.Folder.open_to_edit(folder.path())
   entries = target.walk(enter: _ => true)
-  stale_files = stale.among(entries, Set.of(icons.map(icon => icon.name)))
+  stale_files = stale.among(entries, names_on_disk(target, entries, icons))
   if stale_files.is_empty() { return }
   protect_from_removal(file, target, stale_files)
   for entry in stale_files {
@@ -214,6 +214,26 @@ fn prune(file: cli.File, folder: cli.File, icons: [Icon]) {
   }
 
   target.sync_tree()
+}
+
+// Returns the name that each icon has among the folder's entries. It needn't be the icon's own,
+// since a disk that ignores case may keep the spelling of an older file or folder.
+fn names_on_disk(target: io.Folder, entries: [io.Entry], icons: [Icon]) -> Set<Text> {
+  listed = Set.of(entries.map(entry => entry.name))
+  by_identity = Map.of(entries, entry => ((entry.stat.device, entry.stat.inode), entry.name))
+  var names = Set<Text>()
+  for icon in icons {
+    name = if listed.has(icon.name) {
+      icon.name
+    } else {
+      stat = target.stat(icon.name) else fail target.error(icon.name, :missing)
+      by_identity.get((stat.device, stat.inode)) else fail target.error(icon.name, :changed)
+    }
+
+    if not names.add(name) { fail target.error(icon.name, :exists) }
+  }
+
+  names
 }
 
 // If the input was named by a link, this protects both the link and the file that it leads to.

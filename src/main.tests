@@ -499,3 +499,33 @@ test "--prune doesn't remove its input, or the link that named it" with scenario
     expect read_file("out/0.png") == "old"
   })
 }
+
+// Runs a test's commands on a disk that ignores case, and has icons of those names in "r".
+fn with_caseless_disk(names: [Text], scene: fn()) {
+  scenarios.run(main, autostart: false, () => {
+    main_host().edit_disk(disk => { disk.ignores_case = true })
+    write_file("r", resource.write(names.map(name => blank(name))))
+    scene()
+  })
+}
+
+test "--prune keeps an icon that the disk spells another way" with scenarios {
+  names: List<Text> = ["A.png", "apps/b.png", "é.png"]
+  with_caseless_disk(names, () => {
+    write_files("out", ["a.png", "Apps/b.png", "Apps/c.png", "e\u{301}.png"])
+    expect run_command("unpack r out --prune") == CommandResult { stdout: "removed Apps/c.png\n" }
+    expect files_in("out") == ["Apps/b.png", "a.png", "e\u{301}.png"]
+    out = io.Folder.open_to_read("out")
+    for name in names {
+      expect png.decode(out.read(name)).shape() == blank(name).shape
+    }
+  })
+}
+
+test "--prune fails if the disk makes one file of two icons" with scenarios {
+  with_caseless_disk(["A.png", "a.png"], () => {
+    write_file("out/b.png", "old")
+    expect run_command("unpack r out --prune") == refusal(2, "out/a.png: it already exists")
+    expect read_file("out/b.png") == "old"
+  })
+}
