@@ -1,5 +1,5 @@
 #!/usr/bin/env python3
-"""Checks what patches from GNOME's Adwaita cost: PROGRAM=./ladder slow/adwaita.py THEME_FOLDER"""
+"""Patches and prunes releases of GNOME's Adwaita: PROGRAM=./ladder slow/adwaita.py THEME_FOLDER"""
 import os
 import pathlib
 import shutil
@@ -20,12 +20,20 @@ def check(title, max_size, change):
     run("unpack", "old", "icons")
     change()
     run("pack", "icons", "new")
+    names = names_in("icons", "**/*.png")
     shutil.rmtree("icons")
-    _, diff_time = run("diff", "old", "new", "patch")
+    lines, diff_time = run("diff", "old", "new", "patch")
     _, apply_time = run("apply", "old", "patch", "out")
     size = os.path.getsize("patch")
     print(f"{title}: {size:,} bytes, diff {diff_time:.1f} s, apply {apply_time:.1f} s, pack {pack_time:.1f} s")
     assert contents("out") == contents("new") and size <= max_size and apply_time < pack_time
+
+    run("unpack", "old", "mine")
+    removed, prune_time = run("unpack", "out", "mine", "--prune")
+    print(f"  --prune removed {len(removed):,} files and left {len(names):,}, in {prune_time:.1f} s")
+    assert removed == [line for line in lines if line.startswith("removed ")]
+    assert names_in("mine", "**/*.png") == names
+    shutil.rmtree("mine")
 
 
 os.environ["PROGRAM"], theme = os.path.abspath(os.environ["PROGRAM"]), os.path.abspath(sys.argv[1])

@@ -2,7 +2,7 @@
 import codec as text_codec
 import server/scenarios {
   CommandResult, check_all_or_nothing, check_concurrent, main_host, read_file, read_file_bytes,
-  run_command, write_file,
+  run_command, start_command, write_file,
 }
 import ./picture { Picture, Shape }
 import ./plain_png { Recipe, formats }
@@ -527,5 +527,18 @@ test "--prune fails if the disk makes one file of two icons" with scenarios {
     write_file("out/b.png", "old")
     expect run_command("unpack r out --prune") == refusal(2, "out/a.png: it already exists")
     expect read_file("out/b.png") == "old"
+  })
+}
+
+test "two runs can prune a folder at the same time" with scenarios {
+  with_resource(() => {
+    write_files("out", ["2/dark/a.png", "2/a.png", "4/b.png", "4/notes"])
+    simulate(only: [], () => {
+      runs = [start_command("unpack r out --prune"), start_command("unpack r out --prune")]
+      for each_run in runs { expect each_run.wait_for_exit(1m) == 0 }
+    })
+
+    expect has_every_icon("out") and not is_folder("out/2")
+    expect files_in("out") == ["4/a.png", "4/dark/a.png", "4/notes", "8.PNG"]
   })
 }

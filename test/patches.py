@@ -25,6 +25,10 @@ def release(max_size, *options, **changes):
     assert run("apply", "old", "patch", "out")[0] == [] and contents("out") == contents("new")
     os.replace("out", "old")
 
+    # A user who unpacks each release over the last has just its files and folders.
+    assert run("unpack", "old", "mine", "--prune")[0] == [line for _, line in lines if line.startswith("removed ")]
+    assert names_in("mine", "**/*") == names_in("icons", "**/*")
+
 
 subprocess.run([sys.executable, DRAW, "icons"], check=True)
 run("pack", "icons", "old")
