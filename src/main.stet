@@ -44,6 +44,7 @@ data WouldRemove { name: Text }
 // A file is written in only two ways, and removed in only one. Each has claims below.
 claim never uses files except [files.read, save, unpack, prune]
 claim never uses save except [pack, get, diff, apply]
+claim never uses prune except [run]
 
 fn main() -> u8 {
   command = cli.read<Command>("ladder") catch e { return cli.report(e) }
@@ -65,6 +66,16 @@ fn report(exit_code: u8, message: Str) -> u8 {
 }
 
 fn run(command: Command) {
+  // Nothing is removed without --prune, or until the same icons have been unpacked to that folder.
+  claim before prune(file, folder, icons) {
+    command is :unpack(given_file, given_folder, tidying)
+      and tidying.prune
+      and file == given_file
+      and folder == given_folder
+      and last unpack(file, folder) returned written
+      and icons == written
+  }
+
   match command {
     :pack(folder, out, effort) => pack(folder, out, effort.links)
     :unpack(file, folder, tidying) => {
@@ -176,7 +187,13 @@ fn unpack(file: cli.File, folder: cli.File) -> List<Icon> {
   }
 
   claim if succeeds {
-    any ladder.unpack returned all { io.Folder.save.calls.size == all.size }
+    any ladder.unpack returned all { io.Folder.save.calls.size == all.size and result == all }
+  }
+
+  // The folder is synced after the last of them.
+  claim before io.Folder.save(_, _, _, _, _) { io.Folder.sync_tree never called }
+  claim if succeeds {
+    io.Folder.save never failed and io.Folder.sync_tree(_, "") returned _
   }
 
   icons = ladder.unpack(open(file))
@@ -200,12 +217,45 @@ fn unpack(file: cli.File, folder: cli.File) -> List<Icon> {
 
 // Removes every PNG file from the folder but those icons, which were just unpacked from `file`.
 fn prune(file: cli.File, folder: cli.File, icons: [Icon]) {
+  // Every removal goes through the folder that was named, and a Folder's calls can't leave it.
+  claim before io.Folder.open_to_edit(path) { path == folder.path() }
+  claim never uses files except [
+    file_details.metadata,
+    io.Folder.open_to_edit,
+    io.Folder.walk,
+    io.Folder.stat,
+    io.Folder.remove,
+    io.Folder.remove_folder_if_empty,
+    io.Folder.sync_tree,
+  ]
+
+  // It removes no other kind of file, and none that has an icon's name.
+  claim before io.Folder.remove(_, name, _) { name.lower_ascii().ends_with(".png") }
+  claim before io.Folder.remove(_, name, _) {
+    every icon in icons { icon.name != name }
+  }
+
+  // No stale file that was listed is left.
+  claim before names_on_disk(_, listed, wanted) {
+    wanted == icons and last io.Folder.walk returned all and listed == all
+  }
+
+  claim if succeeds {
+    any names_on_disk(_, listed, _) returned kept {
+      every entry in listed {
+        not stale.is_stale(entry, kept) or io.Folder.remove(_, entry.name, _) returned _
+      }
+    }
+  }
+
   target = io.Folder.open_to_edit(folder.path())
   entries = target.walk(enter: _ => true)
   stale_files = stale.among(entries, names_on_disk(target, entries, icons))
   if stale_files.is_empty() { return }
   protect_from_removal(file, target, stale_files)
-  for entry in stale_files {
+  for at, entry in stale_files {
+    invariant every done in 0..at { io.Folder.remove(_, stale_files[done].name, _) returned _ }
+
     target.remove(entry.name, durable: false)
 
     // The line isn't buffered, so that a run that's cut short has still said what it removed.
@@ -219,6 +269,19 @@ fn prune(file: cli.File, folder: cli.File, icons: [Icon]) {
 // Returns the name that each icon has among the folder's entries. It needn't be the icon's own,
 // since a disk that ignores case may keep the spelling of an older file or folder.
 fn names_on_disk(target: io.Folder, entries: [io.Entry], icons: [Icon]) -> Set<Text> {
+  claim if succeeds {
+    every icon in icons {
+      if is_listed(icon.name, entries) { result.has(icon.name) }
+    }
+  }
+
+  // Where the disk spells names as they're given, these are just the icons' own.
+  claim if succeeds and icons.all(icon => is_listed(icon.name, entries)) {
+    every name in result {
+      any icon in icons { icon.name == name }
+    }
+  }
+
   listed = Set.of(entries.map(entry => entry.name))
   by_identity = Map.of(entries, entry => ((entry.stat.device, entry.stat.inode), entry.name))
   var names = Set<Text>()
@@ -234,6 +297,10 @@ fn names_on_disk(target: io.Folder, entries: [io.Entry], icons: [Icon]) -> Set<T
   }
 
   names
+}
+
+spec fn is_listed(name: Str, entries: [io.Entry]) -> Bool {
+  any entry in entries { entry.name == name }
 }
 
 // If the input was named by a link, this protects both the link and the file that it leads to.
