@@ -3,7 +3,8 @@
 ## Open questions about the spec
 1. **Should `--prune` remove the resource itself,** if that's in FOLDER under a name that ends in
    .png? The ticket makes it stale, but rule 7 protects an input. So it unpacks, names that file,
-   removes nothing and exits with 2.
+   removes nothing and exits with 2. So it does for a hard link to the resource, and for a symbolic
+   link that was given as RESOURCE.
 2. **What's "exactly that name" on a disk that ignores case?** There A.png is written into an old
    a.png, which may keep its spelling. Removing that would lose the icon, so `--prune` leaves it, and
    doesn't rename it. If two of the icons are one file there, it removes nothing and exits with 2.
@@ -72,6 +73,8 @@
   succeeded, a power cut brings none back.
 - `--prune` removes nothing, and exits with 2, if it can't list a folder or write an icon. That's so
   even if a stale file is what's in the way, as a.png is of a.png/b.png.
+- `--prune` takes no lock. Two runs with the same resource can share a folder, but runs with
+  different ones may remove each other's icons.
 - A resource with any damaged icon can't be unpacked, but `get` still gives the icons that don't
   descend from that one. `list` reads only the index, so it doesn't notice a damaged icon.
 - `unpack`, `get` and `list` refuse a resource in which any name doesn't end in .png, in any case.

@@ -69,6 +69,17 @@ signed, so it's the published checksum that shows whose icons these are. Given a
 damaged patch, `apply` exits with 1 and leaves any old output as it was. Neither command writes over
 one of its inputs, which exits with 2.
 
+Last, they unpack it over the icons that they have, and clear out those that the release dropped:
+
+    ./ladder unpack tmp/mine.ladder tmp/restored --prune        # removed dark/64/done.png
+
+Once all the icons are written, `--prune` removes every file or link in or below the folder whose
+name ends in .png, in any case, and isn't an icon's. That includes PNG files that never came from a
+release, so give the icons a folder of their own. It prints a line for each, and the folders that it
+empties go too. If something can't be removed, it names that and exits with 2. After that or an
+interruption, run it again to remove the remaining files.
+
+### What patches cost
 | From Adwaita, which packs to 1,250,796 | Patch | `diff` | `apply` |
 |-|-:|-:|-:|
 | No change | 91 | 2.7 s | 1.2 s |
@@ -140,6 +151,24 @@ with its CRC-32. That catches accidents, but not a forger.
 - `pack` and `unpack` don't overwrite their input, even through a link, and a crash during `pack`
   leaves the old resource or the new one. After a crash during `unpack`, running it again finishes
   the job, and once it has succeeded the icons survive a power cut.
+
+### Pruning
+**Proved.**
+- Nothing is pruned without `--prune`, or until every icon has been decoded and saved, and the folder
+  synced. So a resource that's refused removes nothing.
+- It removes no file whose name doesn't end in .png, and none whose name is exactly an icon's. It
+  works only through the folder that you named, and relies on Stet's library to follow no link and
+  to remove only empty folders.
+- If it succeeds, and its listing of the folder had every icon under its exact name, it has removed
+  all the other PNG files and links in that listing. That the listing is complete is only tested.
+
+**Only tested.**
+- The lines that it prints, which folders go, and that all else is left as it was. Those are compared
+  with a plain model, on random folders with links and odd names (test/prune.py).
+- It doesn't remove the resource, or an icon that a disk which ignores case lists under another
+  spelling. Such a disk is only simulated.
+- After a failure, a crash or a power cut, running it again removes the remaining stale files, though
+  a folder that was emptied just then may stay. Once it has succeeded, a power cut brings none back.
 
 ### Patches
 **Checked on every `diff`.** It applies its own patch, and would panic and write nothing if that
