@@ -6,8 +6,9 @@
    removes nothing and exits with 2. So it does for a hard link to the resource, and for a symbolic
    link that was given as RESOURCE.
 2. **What's "exactly that name" on a disk that ignores case?** There A.png is written into an old
-   a.png, which may keep its spelling. Removing that would lose the icon, so `--prune` leaves it, and
-   doesn't rename it. If two of the icons are one file there, it removes nothing and exits with 2.
+   a.png, which may keep its spelling. Removing that would lose the icon, so `--prune` leaves it,
+   and doesn't rename it. If two of the icons are one file there, it removes nothing and exits with
+   2.
 
 ## Rules that must always hold
 1. I get every channel of every pixel back exactly, even the color under a transparent pixel, and

@@ -154,8 +154,8 @@ with its CRC-32. That catches accidents, but not a forger.
 
 ### Pruning
 **Proved.**
-- Nothing is pruned without `--prune`, or until every icon has been decoded and saved, and the folder
-  synced. So a resource that's refused removes nothing.
+- Nothing is pruned without `--prune`, or until every icon has been decoded and saved, and the
+  folder synced. So a resource that's refused removes nothing.
 - It removes no file whose name doesn't end in .png, and none whose name is exactly an icon's. It
   works only through the folder that you named, and relies on Stet's library to follow no link and
   to remove only empty folders.
@@ -163,12 +163,13 @@ with its CRC-32. That catches accidents, but not a forger.
   all the other PNG files and links in that listing. That the listing is complete is only tested.
 
 **Only tested.**
-- The lines that it prints, which folders go, and that all else is left as it was. Those are compared
-  with a plain model, on random folders with links and odd names (test/prune.py).
+- The lines that it prints, which folders go, and that all else is left as it was. Those are
+  compared with a plain model, on random folders with links and odd names (test/prune.py).
 - It doesn't remove the resource, or an icon that a disk which ignores case lists under another
   spelling. Such a disk is only simulated.
-- After a failure, a crash or a power cut, running it again removes the remaining stale files, though
-  a folder that was emptied just then may stay. Once it has succeeded, a power cut brings none back.
+- After a failure, a crash or a power cut, running it again removes the remaining stale files,
+  though a folder that was emptied just then may stay. Once it has succeeded, a power cut brings
+  none back.
 
 ### Patches
 **Checked on every `diff`.** It applies its own patch, and would panic and write nothing if that
