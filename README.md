@@ -106,6 +106,12 @@ from 8 look-alikes, and the same search finds the cheapest tree. A patch carries
 whole where that's smaller, or where coding it again wouldn't give its bytes.
 
 ## What's proved, checked and tested
+An icon's cost is the bytes that it adds to the file, apart from its name and dimensions. Its body
+is its coded pixels, and the index is everything in the file but the bodies.
+
+What's proved of the files that `pack`, `get`, `diff` and `apply` save stops just short of the disk.
+That their last step writes those bytes is only tested.
+
 **Checked on every `pack`.** The coder and the search aren't proved right, so `pack` checks them. If
 either went wrong, it would panic and write nothing. That it never does is only tested. It's proved
 that no file is saved without those checks, and that they mean all this of the saved file:
@@ -114,7 +120,7 @@ that no file is saved without those checks, and that they mean all this of the s
 - Its dependencies have no cycle, and no other tree of the candidate links would cost less
   (src/cost_rules.stet). Picking the candidates is only tested, and so is that counting copies as
   one loses no cheaper tree.
-- No icon costs more in it than that icon would if it were coded alone.
+- No icon costs more in it than if this program coded it alone. It can cost more than its PNG file.
 
 **Checked on every `get` and `unpack`.** The index, and each picture that's decoded, is compared
 with its CRC-32. That catches accidents, but not a forger.
@@ -130,13 +136,16 @@ with its CRC-32. That catches accidents, but not a forger.
 - A resource that's accepted has no cycle, no missing parent, no name twice, and no name that starts
   with `/`, has a `..` part or is over 4,096 bytes, even if it was forged.
 - `get` decodes only the icon and its ancestors, so damage to other icons' bodies doesn't stop it.
-  It gives the same picture as `unpack`.
+  It gives the same picture as `unpack`. It does need the index, and refuses a file that's cut
+  short.
 - `unpack` doesn't open its folder until all the icons have been decoded. If it succeeds, it has
-  saved each one under its own name. It saves to no name that doesn't end in .png, even from a
-  forged resource. It writes only through that folder, and relies on Stet's library to follow no
-  link. The library saves by way of a hidden file, which a crash can leave until the next `unpack`.
+  saved each one under its own name. It isn't proved that each is still there at the end: on a disk
+  that ignores case, a.png replaces A.png, and only `--prune` notices.
+- `unpack` saves only to names that end in .png, even from a forged resource. It writes only in the
+  folder that you named, and relies on Stet's library to follow no link. The library saves by way of
+  a hidden file, which a crash can leave until that icon is unpacked again.
 - `pack` and `get` save only to the file that you named, and `get` first makes sure that it isn't
-  the resource. That the last step hands all the bytes to Stet's library is only tested.
+  the resource.
 
 **Only tested.**
 - PNG files are read exactly. Every color type, depth and filter, interlaced or not, is compared
@@ -180,17 +189,20 @@ That it never fails is only tested.
 - The patch matches its CRC-32, and the old resource and the result match the two SHA-256 digests in
   it. So a patch from `diff` takes no other resource and gives no other, short of a collision.
 - Whoever made the patch, the result's index is accepted and every icon in it decodes, so it has all
-  that's proved above of an accepted resource. That no name in it is another's folder is only
-  tested.
+  that's proved above of an accepted resource.
+
+It isn't proved that `unpack` can write all of the result's names, and a forged patch can give one
+that it can't write on any disk. That no name is another's folder is only tested.
 
 **Proved.**
 - No patch is over 200 bytes larger than the new resource.
 - The changes that `diff` finds are just the names that were added, changed or removed, in order.
   That each is printed once, and how it's shown, are only tested.
 - The pictures that are picked for a patch include none that the old resource has, under any name,
-  and none twice. No other tree of their candidate links would cost less, which is checked on every
-  call as it is for `pack`, and none costs more than alone. Picking the candidates, and that a patch
-  holds just that tree unless the whole resource is needed or smaller, are only tested.
+  and none twice.
+- None of those costs more than it would alone, and no other tree of their candidate links would
+  cost less. As in `pack`, that rests on a check on every call. Picking the candidates is only
+  tested, and so is choosing between that tree and the whole resource.
 - Reading a patch never panics, whatever its bytes are. Nor does applying its edits, or decoding or
   coding any one picture, whatever numbers and parents it gives. No picture that's over the limits
   is decoded. That the rest of `apply` never panics is only tested, and it can run out of memory.
