@@ -75,3 +75,67 @@ Each was seen, and each is or could be deliberate.
 - Resources and patches were read from pipes, and `--prune` was given a full standard output.
 
 Not tried: a real power cut, and a user who lacks permissions.
+
+## 2027-01-08, of d0592d2
+This looked where the review above didn't. The code is the same, so that review's findings stand.
+
+### Bugs, worst first
+Both are small, and neither loses data.
+1. **A very large set takes minutes to pack, even with `--links 0`.**
+   - Input: the 713 PNG icons in Adwaita's 16x16, in 280 folders that each add another constant to
+     red, green and blue. That's 199,640 pictures, and 57 MB. Run `pack icons r --links 0`.
+   - Right: about 12 s. The number of pictures has no limit, each is stored alone, and an eighth of
+     the set takes 1.5 s.
+   - It did: took 116 s on four cores. With no option it took 118 s, against 2.7 s for an eighth.
+     Unpacking took 8.5 s. README.md's list of what costs more doesn't have this.
+2. **A link to itself stops `pack`.**
+   - Input: a folder with a.png and a subfolder t, where t/a.png is a link to `a.png`, and so to
+     itself. That's what the common slip `ln -s a.png t/` makes.
+   - Right: say that it's skipped, pack the rest and exit with 0. NOTES.md says that a link to
+     nothing is skipped, as t/a.png is if it points to a missing b.png.
+   - It did: said "in/t/a.png: the path or the operation is invalid", and exited with 2.
+
+### For the owner to decide
+Each was seen, and each is or could be deliberate.
+1. **One file that can't be removed keeps every stale file after it.** With stale j.png, k/x.png and
+   z.png, and `chattr +i` on k/x.png, `--prune` removed j.png and exited with 2. Running it again
+   removed nothing, and z.png went only once k/x.png was freed. The ticket and README.md say that
+   running it again removes the remaining files. Should it go on past such a file?
+2. **`pack` leaves out the icons in a linked folder, and exits with 0.** If dark/16 is a link to
+   ../light/16, the resource has no dark/16/a.png. All it says is "skipped dark/16, which isn't a
+   PNG file", just as for an SVG file. NOTES.md allows it, but themes share whole sizes that way.
+3. **A small forged patch can keep `apply` busy for minutes.** One of 168 KB, with a 4096x4096
+   picture that's half black and half white and 20,000 children of 1x1, took 135 s and only 209 MB.
+   It's settled that a forged patch may use up the memory, but nothing is said of time.
+4. **A few large pictures slow the packing of small ones tenfold.** Adwaita's 48x48 packs in 0.9 s,
+   and four 4096x4096 discs in 2.1 s, but together they take 30 s. README.md warns of it.
+5. **A name can be shown as another icon's.** An invisible U+200E before mail.png is left out, so
+   `list` shows mail.png, which `get` says isn't there. Once the name is put right, `diff` prints
+   both "added mail.png" and "removed mail.png", and `--prune` prints "removed mail.png", though
+   that file stays. The right files are written and removed.
+6. **`pack` refuses a set for one file that viewers accept or hide.** It names the file and exits
+   with 1 for a Mac's ._a.png, and for a PNG with spare bytes after its pixels or a wrong checksum
+   on a text chunk, which libpng reads.
+7. **A folder that `--prune` emptied but couldn't remove stays for good.** The next run exits with 0
+   and leaves it, even though it could now be removed. NOTES.md says so.
+
+### Tried, with nothing wrong
+- 2,500 random PNG files, of every color type, depth, filter and zlib setting, with color keys and
+  interlacing, came back with libpng's pixels. So did one with a PNG inside it, and one with a PNG
+  after it.
+- 37 odd names went through `pack`, `unpack`, `get`, `diff`, `apply` and `--prune`: bytes that
+  aren't UTF-8, the private-use characters that stand for them, parts of 255 bytes, backslashes,
+  line breaks and leading dashes.
+- In 150 random sets with copies, themes, scalings and both depths, the cheapest tree cost the same
+  under two orders of names. More links never cost more, and no icon cost more than alone.
+- The same bytes were packed with AVX-512, without it (under valgrind), and on one core.
+- `unpack` met hard links, pipes, odd modes, a FOLDER that's a link, and a working folder that it
+  pruned. It and `pack` met limits on file size and open files, closed standard streams, and another
+  program making and removing files in the folder.
+- An empty resource went through `diff` and `apply`. 60,000 icons in one folder were unpacked in
+  2.5 s, and pruned in 2 s. Huge or invalid values of `--links` were taken or refused cleanly.
+
+Too far-fetched to count: `pack` refuses a name with 1,250 bytes that aren't UTF-8, and pruning a
+file that's 3,000 folders deep takes 92 s.
+
+Still not tried: a real power cut, a user who lacks permissions, and a processor that isn't x86-64.
