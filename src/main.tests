@@ -530,6 +530,14 @@ test "--prune fails if the disk makes one file of two icons" with scenarios {
   })
 }
 
+test "unpack fails if the disk makes one file of two different pictures" with scenarios {
+  icons = [Icon { name: "Mail.png", picture: icon(2) }, Icon { name: "mail.png", picture: icon(3) }]
+  with_caseless_disk([], () => {
+    write_file("r", ladder.pack(icons, 0).file)
+    expect run_command("unpack r out") == refusal(2, "out/mail.png: it already exists")
+  })
+}
+
 test "two runs can prune a folder at the same time" with scenarios {
   with_resource(() => {
     write_files("out", ["2/dark/a.png", "2/a.png", "4/b.png", "4/notes"])
