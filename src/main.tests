@@ -538,6 +538,50 @@ test "unpack fails if the disk makes one file of two different pictures" with sc
   })
 }
 
+// To a disk that ignores case, the names in a row are all one file's.
+const spellings: List<List<Text>> = [
+  ["a.png", "A.png", "a.PNG"],
+  ["apps/a.png", "Apps/a.png", "apps/A.png"],
+  ["apps/é.png", "APPS/É.png", "apps/e\u{301}.png"],
+]
+
+type OneOfThree = Int where 0 <= it < 3
+data Spelled { file: OneOfThree, spelling: OneOfThree, design: OneOfThree }
+type FewNames = List<Spelled> where it.size <= 4
+
+fn Spelled.name(self) -> Text { spellings[@file][@spelling] }
+
+test "unpack gives each name its own pixels, or names an icon that the disk can't keep apart" (
+  wanted: FewNames,
+  old_files: FewNames,
+  should_prune: Bool,
+) with scenarios {
+  by_name = Map.of(wanted, one => (one.name(), one))
+  icons =
+    by_name.keys().sorted().map(name => { Icon { name, picture: icon(1 + by_name[name].design) } })
+
+  clashing = wanted.filter(one => {
+    wanted.any(other => other.file == one.file and other.spelling != one.spelling)
+  })
+
+  with_caseless_disk([], () => {
+    write_file("r", ladder.pack(icons, 0).file)
+    out = io.Folder.open_or_create("out")
+    out.make_folders("aPPs")
+    for one in old_files { out.save(one.name(), "old") }
+
+    result = run_command(if should_prune { "unpack r out --prune" } else { "unpack r out" })
+    if clashing.is_empty() {
+      expect result.exit_code == 0 and result.stderr == ""
+      for each_icon in icons {
+        expect png.decode(out.read(each_icon.name)) == each_icon.picture
+      }
+    } else {
+      expect clashing.any(one => result == refusal(2, "out/{one.name()}: it already exists"))
+    }
+  })
+}
+
 test "two runs can prune a folder at the same time" with scenarios {
   with_resource(() => {
     write_files("out", ["2/dark/a.png", "2/a.png", "4/b.png", "4/notes"])
