@@ -1,14 +1,7 @@
 # Notes
 
 ## Open questions about the spec
-1. **Should `--prune` remove the resource itself,** if that's in FOLDER under a name that ends in
-   .png? The ticket makes it stale, but rule 7 protects an input. So it unpacks, names that file,
-   removes nothing and exits with 2. So it does for a hard link to the resource, and for a symbolic
-   link that was given as RESOURCE.
-2. **What's "exactly that name" on a disk that ignores case?** There A.png is written into an old
-   a.png, which may keep its spelling. Removing that would lose the icon, so `--prune` leaves it,
-   and doesn't rename it. If two of the icons are one file there, it removes nothing and exits with
-   2.
+None.
 
 ## Rules that must always hold
 1. I get every channel of every pixel back exactly, even the color under a transparent pixel, and
@@ -31,6 +24,8 @@
 14. `--prune` never removes a file whose name doesn't end in .png.
 15. Nothing is removed until all the icons are safely written, so a resource that's refused removes
     nothing.
+16. Once `unpack` has succeeded, every icon's name gives that icon's own pixels, and nothing outside
+    the folder has changed.
 
 ## Other rules
 - A picture is its pixels and its name. A PNG's other chunks (text, gamma, color profile) are
@@ -61,6 +56,10 @@
 - `unpack` replaces files of the same names, follows no link, and without `--prune` leaves other
   files alone. If it's interrupted, only some icons may be there, and running it again finishes the
   job. Until then, a power cut may have left some of those files empty or incomplete.
+- If the disk makes one file of two icons, even of two copies, `unpack` names the later one, prunes
+  nothing and exits with 2. The icons have been written by then, and that file has the later one.
+- On a disk that ignores case, an icon replaces an old file with another spelling, and may keep that
+  spelling. `--prune` neither removes nor renames it.
 - `unpack --prune` then removes every stale file: one in or below FOLDER whose name ends in .png, in
   any case, and isn't exactly an icon's. Its contents don't matter.
 - To `--prune`, a link is a file under its own name, even if it leads to a folder or to nothing, and
@@ -74,6 +73,8 @@
   succeeded, a power cut brings none back.
 - `--prune` removes nothing, and exits with 2, if it can't list a folder or write an icon. That's so
   even if a stale file is what's in the way, as a.png is of a.png/b.png.
+- `--prune` never removes the resource, a hard link to it, or a link that was given as RESOURCE. If
+  one of those is stale, it unpacks, names that file, removes nothing and exits with 2.
 - `--prune` takes no lock. Two runs with the same resource can share a folder, but runs with
   different ones may remove each other's icons.
 - A resource with any damaged icon can't be unpacked, but `get` still gives the icons that don't

@@ -24,7 +24,8 @@ or a forged catalog or patch, can still use up the memory.
 The exit code is 1 for a damaged or refused input or an unknown icon, and 2 for a wrong command line
 or a file that can't be read or written. A name that only some disks can hold, such as one with a
 part over 255 bytes, is the disk's refusal and no fault of the resource. So `unpack` exits with 2 on
-such a disk, and `diff` and `apply` accept the name.
+such a disk, and `diff` and `apply` accept the name. It's the same with Mail.png and mail.png, on a
+disk that ignores case and so makes one file of them.
 
 | Set | As PNG | Each alone | Packed | `pack` | `unpack` |
 |-|-:|-:|-:|-:|-:|
@@ -139,8 +140,8 @@ with its CRC-32. That catches accidents, but not a forger.
   It gives the same picture as `unpack`. It does need the index, and refuses a file that's cut
   short.
 - `unpack` doesn't open its folder until all the icons have been decoded. If it succeeds, it has
-  saved each one under its own name. It isn't proved that each is still there at the end: on a disk
-  that ignores case, a.png replaces A.png, and only `--prune` notices.
+  saved each one under its own name. It has then checked that no two of them are one file. That
+  the check notices, as on a disk that ignores case, is only tested, and such a disk is simulated.
 - `unpack` saves only to names that end in .png, even from a forged resource. It writes only in the
   folder that you named, and relies on Stet's library to follow no link. The library saves by way of
   a hidden file, which a crash can leave until that icon is unpacked again.

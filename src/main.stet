@@ -196,6 +196,10 @@ fn unpack(file: cli.File, folder: cli.File) -> List<Icon> {
     io.Folder.save never failed and io.Folder.sync_tree(_, "") returned _
   }
 
+  // Once they're all saved, it makes sure that each has a file of its own.
+  claim before io.Folder.save(_, _, _, _, _) { check_kept_apart never called }
+  claim if succeeds { check_kept_apart(_, result) returned _ }
+
   icons = ladder.unpack(open(file))
   contents = parallel.map(icons, icon => png.encode(icon.picture))
   input = io.stat(file.path())
@@ -212,7 +216,28 @@ fn unpack(file: cli.File, folder: cli.File) -> List<Icon> {
   }
 
   target.sync_tree()
+  check_kept_apart(target, icons)
   icons
+}
+
+// Fails if the disk has made one file of two icons, as one that ignores case does of A.png and
+// a.png. Each was just saved as a new file, so no two are hard links.
+fn check_kept_apart(target: io.Folder, icons: [Icon]) {
+  var seen = Set<(Int, Int)>()
+  for at, stat in stats_at_one_moment(target, icons) {
+    if not seen.add((stat.device, stat.inode)) { fail target.error(icons[at].name, :exists) }
+  }
+}
+
+// Another run may be replacing the icons, which changes their inodes and reuses the old ones. So
+// this looks at them all until two looks in a row agree.
+fn stats_at_one_moment(target: io.Folder, icons: [Icon]) -> List<io.Stat> {
+  var earlier = List<io.Stat>()
+  loop {
+    stats = icons.map(icon => target.stat(icon.name) else fail target.error(icon.name, :missing))
+    if stats == earlier { return stats }
+    earlier = stats
+  }
 }
 
 // Removes every PNG file from the folder but those icons, which were just unpacked from `file`.

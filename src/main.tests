@@ -582,6 +582,15 @@ test "unpack gives each name its own pixels, or names an icon that the disk can'
   })
 }
 
+test "two runs at the same time both notice one file for two icons" with scenarios {
+  with_caseless_disk(["A.png", "B.png", "a.png"], () => {
+    simulate(only: [], () => {
+      runs = [start_command("unpack r out"), start_command("unpack r out")]
+      for each_run in runs { expect each_run.wait_for_exit(1m) == 2 }
+    })
+  })
+}
+
 test "two runs can prune a folder at the same time" with scenarios {
   with_resource(() => {
     write_files("out", ["2/dark/a.png", "2/a.png", "4/b.png", "4/notes"])

@@ -1,0 +1,21 @@
+#!/usr/bin/env python3
+"""Unpacks one resource into one folder from several runs at once, on a real file system.
+
+There a file that's replaced gives its inode to the next, which mustn't look like one file for two icons.
+"""
+import os
+import subprocess
+import sys
+
+sys.dont_write_bytecode = True
+from pixels import tree
+from releases import run, save
+
+for number in range(200):
+    save(f"icons/{number}.png", [[(number, 0, 0, 255)]])
+run("pack", "icons", "r")
+
+for _ in range(10):
+    runs = [subprocess.Popen([os.environ["PROGRAM"], "unpack", "r", "out"]) for _ in range(4)]
+    assert [each.wait() for each in runs] == [0] * 4
+    assert tree("out") == tree("icons")
