@@ -1,5 +1,6 @@
 #!/usr/bin/env python3
 """Sends the commands' output files to standard streams, which a simulated machine can't show."""
+import os
 import subprocess
 import sys
 
@@ -16,3 +17,33 @@ run("apply", "1", "p", "out")
 assert contents("out") == contents("2")
 subprocess.run('"$PROGRAM" diff 1 2 /dev/fd/1 | "$PROGRAM" apply 1 /dev/stdin piped', shell=True, check=True)
 assert contents("piped") == contents("2")
+
+
+def outputs(line):
+    result = subprocess.run(f'"$PROGRAM" {line}', shell=True, check=True, capture_output=True)
+    return result.stdout, result.stderr
+
+
+# Whatever a stream is called, and whether it's a pipe or a file, it gets just what a file would.
+save("icons/c\udcff\n\t\x1b\u202e\u200d\x85.png", [[(3, 0, 0, 255)]])
+run("pack", "icons", "3")
+run("diff", "1", "3", "p")
+open("icons/skipped.txt", "w").close()
+os.symlink("/dev/stdout", "link")
+for command in ["diff 1 3", "apply 1 p", "get 1 a.png", "pack icons"]:
+    lines, messages = outputs(f"{command} file")
+    wanted = contents("file")
+    for name in ["/dev/stdout", "/dev/fd/1", "/proc/self/fd/1", "/dev/./stdout", "link", "/dev/fd/3 3>&1"]:
+        line = f"{command} {name}"
+        assert outputs(line) == (wanted, lines + messages), line
+        assert outputs(f"> out {line}") == (b"", lines + messages) and contents("out") == wanted, line
+        assert outputs(f"{line} 2>&1") == (wanted, b""), line
+
+    assert outputs(f"{command} out > out") == (b"", lines + messages) and contents("out") == wanted, command
+    assert outputs(f"{command} /dev/stderr") == (lines, wanted), command
+    assert outputs(f"{command} /dev/stdout > /dev/null") == (b"", lines + messages), command
+
+    # The lines stay where they are if the output goes anywhere else.
+    assert outputs(f"{command} /dev/fd/3 3> other") == (lines, messages) and contents("other") == wanted, command
+    assert outputs(f"{command} /dev/null") == (lines, messages), command
+    assert outputs(f"{command} /dev/null > /dev/null") == (b"", messages), command
