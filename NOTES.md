@@ -17,7 +17,8 @@ None.
    resource.
 9. No command decodes a picture over the limits, and no damaged or forged body of one within them
    crashes it.
-10. Applying a patch to the resource that it was made from gives exactly the new resource's bytes.
+10. A patch that `diff` reports as written applies to the resource that it was made from, and gives
+    exactly the new resource's bytes.
 11. A wrong resource or a damaged patch gives an error and writes nothing.
 12. Whoever made the patch, what `apply` writes is a resource that unpacks.
 13. Once `--prune` has succeeded, the PNG files in the folder are exactly the resource's icons.
@@ -97,6 +98,10 @@ None.
   renamed icon is removed and added.
 - With no difference, `diff` prints no lines, and still writes a patch. It exits with 0 either way,
   and gives the counts and the patch's size on standard error.
+- If PATCH is standard output, under any name, `diff` prints its lines on standard error, before the
+  counts. A terminal or /dev/null counts as that only under the names /dev/stdout and /dev/fd/1.
+- If standard error is the file or pipe that `diff` or `pack` saves to, as after `/dev/stdout 2>&1`,
+  it prints nothing there but a failure. Anything more would spoil the patch or the resource.
 - The same two resources give the same patch, on any number of cores.
 - A patch doesn't code a picture that OLD has, under any name. It codes any other just once: alone,
   from OLD's picture of any of its names, or from one of eight more look-alikes among OLD's pictures

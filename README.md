@@ -59,6 +59,9 @@ Keep each resource that you publish, since a patch fits only the very bytes that
     changed light/16/mail.png
     1 added, 1 changed, 1 removed: the patch has 116 bytes
 
+Given /dev/stdout as the patch, it writes just the patch there, so that can be piped into `apply`.
+The lines then go to standard error too.
+
 Publish the patch and the checksum, and the whole resource for new users. Whoever has the first
 release then runs:
 
@@ -215,4 +218,5 @@ that it can't write on any disk. That no name is another's folder is only tested
 - The same two resources give the same patch, on one core or on many.
 - Each refusal has its message and exit code, and prints no lines. A patch is refused if it's cut
   short anywhere, or if a bit in any one byte is flipped.
+- A patch that goes to a standard stream has just the bytes that a file would get (test/streams.py).
 - A crash leaves the old patch or resource, or the whole new one.

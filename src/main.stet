@@ -103,7 +103,8 @@ fn pack(folder: cli.File, out: cli.File, link_count: Size) {
   claim before save(to, _) { to == out }
   claim if succeeds { save returned _ }
 
-  files = read_png_files(folder.path(), out.path())
+  is_quiet = streams_taken_by(out).stderr
+  files = read_png_files(folder.path(), out.path(), is_quiet)
   if files.is_empty() {
     fail BadInput { message: "{folder.text()} has no PNG files" }
   }
@@ -111,6 +112,7 @@ fn pack(folder: cli.File, out: cli.File, link_count: Size) {
   icons = icons_in(files)
   packed = ladder.pack(icons, link_count)
   save(out, packed.file)
+  if is_quiet { return }
   png_size = files.sum(((_, contents)) => Int(contents.size))
   io.print_error(
     "{icons.size.with_noun("picture", "pictures")}: {png_size.with_commas()} bytes as PNG, "
@@ -120,14 +122,17 @@ fn pack(folder: cli.File, out: cli.File, link_count: Size) {
 }
 
 // Returns each file's name and contents, in order of name.
-fn read_png_files(folder: Path, out: Path) -> List<(Text, List<u8>)> {
+fn read_png_files(folder: Path, out: Path, is_quiet: Bool) -> List<(Text, List<u8>)> {
   output = io.stat(out)
   var files = List<(Text, List<u8>)>()
   for entry in io.walk(folder, _ => true) {
     if entry.stat.kind is :folder { continue }
     found = if resource.is_png_name(entry.name) { io.stat(entry.path) } else { none }
     if found is not some(stat) or stat.kind is not :file {
-      Log.line("ladder: skipped {system.unquoted_line(entry.name)}, which isn't a PNG file")
+      if not is_quiet {
+        Log.line("ladder: skipped {system.unquoted_line(entry.name)}, which isn't a PNG file")
+      }
+
       continue
     }
 
@@ -401,10 +406,15 @@ fn diff(from: cli.File, to: cli.File, out: cli.File) {
   protect(to, out)
   (old_release, new_release) = (open_release(from), open_release(to))
   contents = release.diff(old_release, new_release)
+  taken = streams_taken_by(out)
   save(out, contents)
   found = changes.between(old_release.icons, new_release.icons)
-  io.with_stdout(add => add(changes.text(found)))
-  io.print_error("{changes.counts(found)}: the patch has {contents.size.with_commas()} bytes")
+  lines = changes.text(found)
+  summary = "{changes.counts(found)}: the patch has {contents.size.with_commas()} bytes"
+  if not taken.stdout { io.with_stdout(add => add(lines)) }
+  if not taken.stderr {
+    io.print_error(if taken.stdout { lines + summary } else { summary })
+  }
 }
 
 fn apply(from: cli.File, patch: cli.File, out: cli.File) {
@@ -438,6 +448,24 @@ fn apply(from: cli.File, patch: cli.File, out: cli.File) {
 
 fn protect(input: cli.File, out: cli.File) {
   if io.is_same_file(input.path(), out.path()) { fail WouldOverwrite { name: input.text() } }
+}
+
+// Whether each standard stream is the output file too, so that printing there would spoil that.
+data Streams { stdout: Bool, stderr: Bool }
+
+// This has to come before the save, which may put another file at that name.
+fn streams_taken_by(out: cli.File) -> Streams {
+  Streams {
+    // `save` prints for these two names, whatever the disk has there.
+    stdout: out.text() is "/dev/stdout" | "/dev/fd/1" or shares_bytes(out, "/dev/stdout"),
+    stderr: shares_bytes(out, "/dev/stderr"),
+  }
+}
+
+// A terminal or /dev/null keeps no bytes to spoil.
+fn shares_bytes(out: cli.File, stream: Path) -> Bool {
+  stat = io.stat(out.path()) else return false
+  stat.kind is not :char_device and io.is_same_file(out.path(), stream)
 }
 
 fn save(out: cli.File, contents: [u8]) {

@@ -275,6 +275,15 @@ test "diff says what differs, and apply gives the new resource" with scenarios {
   })
 }
 
+test "a patch that goes to standard output sends the lines to standard error" with scenarios {
+  with_foreign_resources(() => {
+    usual = run_command("diff r1 r2 up")
+    result = run_command("diff r1 r2 {each("/dev/stdout", "/dev/fd/1")}")
+    expect result.exit_code == 0 and result.stderr == usual.stdout + usual.stderr
+    expect not result.stdout.contains("changed")
+  })
+}
+
 test "another parent is no change, but there's still a patch" with scenarios {
   with_foreign_resources(() => {
     expect run_command("diff r1 twin up") == CommandResult {
