@@ -176,6 +176,15 @@ test "unpack replaces files of the same names, and leaves others alone" with sce
   })
 }
 
+test "unpack replaces an alias that's installed as a link" with scenarios {
+  with_resource(() => {
+    write_file("out/4/mail.png", "old")
+    file_details.make_symlink("mail.png", "out/4/a.png")
+    expect run_command("unpack r out") == CommandResult {}
+    expect picture_in("out/4/a.png") == icon(4) and read_file("out/4/mail.png") == "old"
+  })
+}
+
 test "no command overwrites its input" with scenarios {
   with_resource(() => {
     expect run_command("pack in in/8.PNG")
