@@ -220,6 +220,22 @@ test "whatever fails, unpacking again finishes the job, and what it reports done
   })
 }
 
+test "whatever fails, unpacking again replaces the links, and not what they led to" with scenarios {
+  with_resource(() => {
+    for name in ["away.png", "out/4/b.png"] { write_file(name, "other") }
+    file_details.make_symlink("b.png", "out/4/a.png")
+    file_details.make_symlink("../away.png", "out/8.PNG")
+    var is_done = false
+    simulate(() => { is_done = run_command("unpack r out").exit_code == 0 })
+    if not is_done { expect run_command("unpack r out") == CommandResult {} }
+
+    scenarios.power_loss()
+    expect has_every_icon("out")
+      and files_in("out") == ["4/a.png", "4/b.png", "4/dark/a.png", "8.PNG"]
+    expect read_file("away.png") == "other" and read_file("out/4/b.png") == "other"
+  })
+}
+
 test "a resource can be read while it's packed again" with scenarios {
   with_resource(() => check_concurrent("pack in r --links 0", "get r 4/a.png one.png"))
 }
@@ -606,6 +622,19 @@ test "two runs at the same time both notice one file for two icons" with scenari
       runs = [start_command("unpack r out"), start_command("unpack r out")]
       for each_run in runs { expect each_run.wait_for_exit(1m) == 2 }
     })
+  })
+}
+
+test "two runs can replace a link at the same time" with scenarios {
+  with_resource(() => {
+    write_file("out/notes", "old")
+    file_details.make_symlink("notes", "out/8.PNG")
+    simulate(only: [], () => {
+      runs = [start_command("unpack r out"), start_command("unpack r out")]
+      for each_run in runs { expect each_run.wait_for_exit(1m) == 0 }
+    })
+
+    expect has_every_icon("out") and read_file("out/notes") == "old"
   })
 }
 

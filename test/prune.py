@@ -7,20 +7,11 @@ import shutil
 import sys
 
 sys.dont_write_bytecode = True
-from releases import contents, run, save
+from releases import contents, run, save, snapshot
 
 ICONS = ["a.png", "a/B.PNG", "d.png/a.png", "\udcfe.png"]
 FOLDERS = ["a", "A", "a-b", ".hidden", "d.png"]
 FILES = ["a.png", "A.png", "B.PNG", ".png", "\udcfe.png", "\udcff.png", "\U0001f600.png", "png", "a.png.bak"]
-
-
-def snapshot(top):
-    """Maps each name to a link's target, to a file's bytes, or to None for a folder."""
-    def state(path):
-        return os.readlink(path) if path.is_symlink() else None if path.is_dir() else path.read_bytes()
-
-    paths = [pathlib.Path(above, name) for above, folders, files in os.walk(top) for name in folders + files]
-    return {str(path.relative_to(top)): state(path) for path in paths}
 
 
 def shown(name):

@@ -27,6 +27,15 @@ def names_in(folder, pattern):
     return sorted(str(path.relative_to(folder)) for path in pathlib.Path(folder).glob(pattern))
 
 
+def snapshot(top):
+    """Maps each name to a link's target, to a file's bytes, or to None for anything else, such as a folder."""
+    def state(path):
+        return os.readlink(path) if path.is_symlink() else path.read_bytes() if path.is_file() else None
+
+    paths = [pathlib.Path(above, name) for above, folders, files in os.walk(top) for name in folders + files]
+    return {str(path.relative_to(top)): state(path) for path in paths}
+
+
 def invert_middle_pixel(path):
     header, data = pixels(pathlib.Path(path))
     width, height = struct.unpack_from(">II", header)
