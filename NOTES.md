@@ -54,9 +54,13 @@ None.
 - `--links 0` stores every picture alone, even a copy, and an N as large as the set gives the
   cheapest of all trees.
 - The same pictures, names and `--links` give the same file, on any number of cores.
-- `unpack` replaces files of the same names, follows no link, and without `--prune` leaves other
-  files alone. If it's interrupted, only some icons may be there, and running it again finishes the
-  job. Until then, a power cut may have left some of those files empty or incomplete.
+- `unpack` replaces files of the same names, writes through no link, and without `--prune` leaves
+  other files alone. If it's interrupted, only some icons may be there, and running it again
+  finishes the job. Until then, a power cut may have left some of those files empty or incomplete.
+- A link that has an icon's name becomes an ordinary file, with a new file's permissions and no
+  line. What it led to isn't touched, wherever that is, and needn't exist.
+- `unpack` stops with 2 at such a link if it leads to the resource, even by way of other links or to
+  a hard link. So it does at a link that stands where an icon's folder should be.
 - If the disk makes one file of two icons, even of two copies, `unpack` names the later one, prunes
   nothing and exits with 2. The icons have been written by then, and that file has the later one.
 - On a disk that ignores case, an icon replaces an old file with another spelling, and may keep that

@@ -77,6 +77,9 @@ Last, they unpack it over the icons that they have, and clear out those that the
 
     ./ladder unpack tmp/mine.ladder tmp/restored --prune        # removed dark/64/done.png
 
+An alias that's installed as a symbolic link becomes an ordinary file, and what it led to isn't
+touched. A link to the resource, or one in place of an icon's folder, is refused with 2.
+
 Once all the icons are written, `--prune` removes every file or link in or below the folder whose
 name ends in .png, in any case, and isn't an icon's. That includes PNG files that never came from a
 release, so give the icons a folder of their own. It prints a line for each, and the folders that it
@@ -146,8 +149,8 @@ with its CRC-32. That catches accidents, but not a forger.
   saved each one under its own name. It has then checked that no two of them are one file. That
   the check notices, as on a disk that ignores case, is only tested, and such a disk is simulated.
 - `unpack` saves only to names that end in .png, even from a forged resource. It writes only in the
-  folder that you named, and relies on Stet's library to follow no link. The library saves by way of
-  a hidden file, which a crash can leave until that icon is unpacked again.
+  folder that you named, and relies on Stet's library to write through no link. The library saves by
+  way of a hidden file, which a crash can leave until that icon is unpacked again.
 - `pack` and `get` save only to the file that you named, and `get` first makes sure that it isn't
   the resource.
 
@@ -164,6 +167,8 @@ with its CRC-32. That catches accidents, but not a forger.
 - `pack` and `unpack` don't overwrite their input, even through a link, and a crash during `pack`
   leaves the old resource or the new one. After a crash during `unpack`, running it again finishes
   the job, and once it has succeeded the icons survive a power cut.
+- `unpack` replaces a link that has an icon's name, and changes nothing outside its folder, on
+  random folders with links of every kind (test/links.py).
 
 ### Pruning
 **Proved.**

@@ -1,5 +1,6 @@
 // The command. This is the only module that touches files.
 import cli
+import file_changes
 import file_details
 import io
 import parallel
@@ -175,34 +176,34 @@ fn unpack(file: cli.File, folder: cli.File) -> List<Icon> {
     io.Folder.open_or_create,
     io.Folder.stat,
     io.Folder.make_folders,
-    io.Folder.save,
+    save_icon,
     io.Folder.sync_tree,
   ]
 
   // Whoever made the resource, only a file whose name ends in .png is created or replaced.
-  claim before io.Folder.save(_, name, _, _, _) { name.lower_ascii().ends_with(".png") }
+  claim before save_icon(_, name, _, _) { name.lower_ascii().ends_with(".png") }
 
   // Each icon in turn is saved under its own name, and none is left out.
-  claim before io.Folder.save(_, name, saved, _, _) {
+  claim before save_icon(_, name, saved, _) {
     any ladder.unpack returned all {
-      all.get(io.Folder.save.calls.size) is some(next)
+      all.get(save_icon.calls.size) is some(next)
         and name == next.name
         and saved == png.encode(next.picture)
     }
   }
 
   claim if succeeds {
-    any ladder.unpack returned all { io.Folder.save.calls.size == all.size and result == all }
+    any ladder.unpack returned all { save_icon.calls.size == all.size and result == all }
   }
 
   // The folder is synced after the last of them.
-  claim before io.Folder.save(_, _, _, _, _) { io.Folder.sync_tree never called }
+  claim before save_icon(_, _, _, _) { io.Folder.sync_tree never called }
   claim if succeeds {
-    io.Folder.save never failed and io.Folder.sync_tree(_, "") returned _
+    save_icon never failed and io.Folder.sync_tree(_, "") returned _
   }
 
   // Once they're all saved, it makes sure that each has a file of its own.
-  claim before io.Folder.save(_, _, _, _, _) { check_kept_apart never called }
+  claim before save_icon(_, _, _, _) { check_kept_apart never called }
   claim if succeeds { check_kept_apart(_, result) returned _ }
 
   icons = ladder.unpack(open(file))
@@ -210,19 +211,60 @@ fn unpack(file: cli.File, folder: cli.File) -> List<Icon> {
   input = io.stat(file.path())
   target = io.Folder.open_or_create(folder.path())
   for at, icon in icons {
-    invariant io.Folder.save.calls.size == at
+    invariant save_icon.calls.size == at
 
     if icon.name.cut_last('/') is (above, some(_)) { target.make_folders(above, durable: false) }
-    if target.stat(icon.name) is some(there) and input is some(stat) and there.is_same_file(stat) {
+    found = target.stat(icon.name)
+    is_link = found is some(own) and own.kind is :link
+    reached = if is_link { stat_behind_link(folder, icon.name) } else { found }
+    if reached is some(there) and input is some(stat) and there.is_same_file(stat) {
       fail WouldOverwrite { name: file.text() }
     }
 
-    target.save(icon.name, contents[at], durable: false)
+    save_icon(target, icon.name, contents[at], is_link)
   }
 
   target.sync_tree()
   check_kept_apart(target, icons)
   icons
+}
+
+// Looks at what a link leads to, even outside the folder. That's nothing if it's missing, if it's
+// closed to this user, or if the links form a loop.
+fn stat_behind_link(folder: cli.File, name: Str) -> io.Stat? {
+  claim never uses files except [io.stat]
+
+  path = folder.path().inside(name) else panic("a resource's names are plain relative paths")
+  io.stat(path.any_links()) catch io.Error { reason: :denied | :invalid, .. } { none }
+}
+
+// A link is replaced in one step, as a file is, and what it led to isn't touched.
+fn save_icon(target: io.Folder, name: Str, contents: [u8], is_link: Bool) {
+  claim never uses files except [io.Folder.save, replace_link]
+  claim before io.Folder.save(_, to, saved, _, _) { to == name and saved == contents }
+  claim before replace_link(_, to, saved) { to == name and saved == contents }
+  claim if succeeds { io.Folder.save returned _ or replace_link returned _ }
+
+  if is_link {
+    replace_link(target, name, contents)
+  } else {
+    target.save(name, contents, durable: false)
+  }
+}
+
+fn replace_link(target: io.Folder, name: Str, contents: [u8]) {
+  claim before file_changes.with_uncommitted_file_in(_, to, _, _) { to == name }
+  claim before file_changes.PendingFile.commit_unsynced(_) {
+    last system.OpenFile.write_at(_, at, written) returned _ and at == 0 and written == contents
+  }
+
+  claim if succeeds { file_changes.PendingFile.commit_unsynced returned _ }
+
+  options = file_changes.SaveOptions { mode: 0o666, overwrite: :link }
+  file_changes.with_uncommitted_file_in(target, name, options, pending => {
+    pending.file.write_at(0, contents) catch e { fail target.error(name, e) }
+    pending.commit_unsynced()
+  })
 }
 
 // Fails if the disk has made one file of two icons, as one that ignores case does of A.png and
