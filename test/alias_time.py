@@ -1,5 +1,6 @@
 #!/usr/bin/env python3
-"""Times `pack` on large icons, without aliases and with 40 beside each."""
+"""Times `pack` on large icons, without aliases and with 40 of each kind beside each."""
+import hashlib
 import os
 import pathlib
 import random
@@ -7,7 +8,8 @@ import shutil
 import sys
 
 sys.dont_write_bytecode = True
-from releases import run, save
+from releases import contents, run, save
+from draw_icons import chunk
 
 
 def draw(number):
@@ -34,8 +36,31 @@ def with_aliases(folder, make):
     return folder
 
 
+def link(path, alias, _number):
+    alias.symlink_to(path.name)
+
+
+def copy(path, alias, _number):
+    shutil.copy(path, alias)
+
+
+def save_again(path, alias, number):
+    """It has the same pixels, in a file with a comment of its own."""
+    alias.write_bytes(contents(path)[:-12] + chunk(b"tEXt", b"Comment\0%d" % number) + contents(path)[-12:])
+
+
 for number in range(12):
     save(f"icons/{number}.png", draw(number))
 
-taken, usual = pack_time(with_aliases("links", lambda path, alias, _: alias.symlink_to(path.name))), pack_time("icons")
-assert taken <= 6 * usual, f"links took {taken:.2f} s, and no aliases {usual:.2f} s"
+folders = [with_aliases(make.__name__, make) for make in (link, copy, save_again)]
+
+# The digests are of what was packed when every alias was still coded by itself.
+for links, digest in [("8", "9f2ae91108e37c14"), ("3", "17ec7436a0d9f1e4"), ("0", "da70f0b343d90cf2")]:
+    usual = pack_time("icons", "--links", links)
+    for folder in folders:
+        taken = pack_time(folder, "--links", links)
+        assert hashlib.sha256(contents(f"{folder}.ladder")).hexdigest().startswith(digest), (folder, links)
+
+        # Files that differ have to be read, and with few links that's most of the work.
+        if folder != "save_again" or links == "8":
+            assert taken <= 6 * usual, f"{folder} took {taken:.2f} s with {links} links, and no aliases {usual:.2f} s"
