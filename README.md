@@ -30,11 +30,13 @@ disk that ignores case and so makes one file of them.
 | Set | As PNG | Each alone | Packed | `pack` | `unpack` |
 |-|-:|-:|-:|-:|-:|
 | The demo, 108 pictures | 89,596 | 37,092 | 12,789 | 0.2 s | 0.1 s |
-| The demo with 8 copies of each, 972 pictures | 806,364 | 331,622 | 19,915 | 0.6 s | 0.1 s |
+| The demo with 8 copies of each, 972 pictures | 806,364 | 331,622 | 19,915 | 0.2 s | 0.1 s |
 | GNOME's Adwaita, 4,847 pictures | 5,228,707 | 2,031,873 | 1,250,796 | 4.7 s | 0.6 s |
+| Its 512x512, 74 pictures | 1,430,693 | 476,355 | 358,422 | 2.1 s | 0.4 s |
+| Those with 40 aliases of each, 3,034 pictures | 58,658,413 | 19,509,220 | 427,656 | 4.1 s | 2.1 s |
 
 Sizes are in bytes, and times are on four cores. All the pictures are held in memory, and packing
-takes about 10 bytes a pixel. These cost more:
+takes about 10 bytes a pixel, or 4 for a copy, which isn't coded again. These cost more:
 - Pure noise grows by 2%. For each link, it takes 4 more bytes a pixel, and one core about 4 s a
   megapixel.
 - A link reads all of its parent. So one picture that's 4,096 pixels square adds 10 s to packing a
@@ -138,8 +140,8 @@ with its CRC-32. That catches accidents, but not a forger.
 - Reading a PNG file or a resource's index never panics, whatever its bytes are. It can still run
   out of memory, since both are deflated.
 - No picture that's over the limits is decoded, from a resource or from a PNG file.
-- Decoding a picture never panics, whatever its body and its parent's pixels are. That `unpack`
-  decodes each parent before its children, and that writing a PNG never panics, are only tested.
+- Decoding a picture never panics, whatever its body and its parent's pixels are, and nor does
+  decoding all of a resource's. That writing a PNG never panics is only tested.
 - A resource that's accepted has no cycle, no missing parent, no name twice, and no name that starts
   with `/`, has a `..` part or is over 4,096 bytes, even if it was forged.
 - `get` decodes only the icon and its ancestors, so damage to other icons' bodies doesn't stop it.
@@ -161,6 +163,7 @@ with its CRC-32. That catches accidents, but not a forger.
   Python.
 - Files that version 1 wrote still decode. Those in test/version_1 have 176 pictures, from 1 to 300
   pixels wide, with steps such as 32 to 24, themes and 16-bit channels.
+- Forty aliases of each large icon take `pack` at most six times as long (test/alias_time.py).
 - The scaler agrees with a plain version, and the search with trying every tree.
 - Pictures at the limits come back, and larger ones are refused in little memory. A small valid file
   can still stand for many large pictures, at up to 16,384 pixels a byte, and so use up the memory.

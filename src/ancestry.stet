@@ -10,6 +10,9 @@ pub spec fn descends(parents: [Size?], depths: [Size]) -> Bool {
 // Returns how many ancestors each picture has, or none if there's a cycle or a missing parent.
 pub fn depths_of(parents: [Size?]) -> List<Size>? {
   claim if result is some(depths) { descends(parents, depths) }
+  claim if result is some(depths) {
+    every depth in depths { depth <= depths.size }
+  }
 
   var children = List.filled(parents.size, List<Size>()), to_visit = List<Size>()
   for picture, parent in parents {
@@ -44,6 +47,20 @@ pub fn depths_of(parents: [Size?]) -> List<Size>? {
   }
 
   depths
+}
+
+// Returns the pictures that have each depth.
+pub fn generations(depths: [Size]) -> List<List<Size>> {
+  proved require every depth in depths { depth <= depths.size }
+  claim never panics
+  claim every picture, depth in depths { depth < result.size and result[depth].has(picture) }
+  claim every depth, pictures in result {
+    every picture in pictures { picture < depths.size and depths[picture] == depth }
+  }
+
+  var by_depth = List.filled((depths.max() else 0) + 1, List<Size>())
+  for picture, depth in depths { by_depth[depth].push(picture) }
+  by_depth
 }
 
 test "depths, cycles and missing parents" {

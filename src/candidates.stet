@@ -1,6 +1,7 @@
 // Picks the links that are worth measuring. It goes by how pictures look, so names don't matter.
 import parallel
 import ./picture { Icon, Pixel, Plane, alpha, blue, green, red, sample }
+import ./repeats
 import ./scale
 
 const thumbnail_side = 8
@@ -76,7 +77,8 @@ pub fn parents_for_patch(
 
 // Groups the positions of equal pictures. Both the sets and their members keep the icons' order.
 fn sets_of_copies(icons: [Icon]) -> List<List<Size>> {
-  List.filled_by(icons.size, at => Size(at)).group_by(at => icons[at].picture).values()
+  originals = repeats.originals(icons)
+  List.filled_by(icons.size, at => Size(at)).group_by(at => originals[at]).values()
 }
 
 fn likeness_of(plane: Plane) -> Likeness {

@@ -7,6 +7,7 @@ import ./ancestry
 import ./candidates
 import ./codec
 import ./picture { Icon, Picture }
+import ./repeats
 import ./resource { Entry, Resource }
 import ./tree { Link }
 
@@ -19,12 +20,13 @@ pub data Damaged { name: Text }
 pub fn Damaged.message(self) -> Text { "{@name} is damaged in the resource" }
 
 // One way to store an icon, which is measured by coding it that way.
-data Trial { parent: Size?, body: List<u8> }
+data Trial { parent: Size?, body: Frozen<List<u8>> }
 
 // Tries each icon alone and from `link_count` others. The icons have to be in order of name.
 pub fn pack(icons: [Icon], link_count: Size) -> Packed {
   // The file gives back every icon exactly. That's checked on each call, since the coder isn't
   // proved.
+  claim resource.read(result.file) returns packed and stands_for(packed, icons)
   claim unpack(resource.read(result.file)) == icons
   claim every icon in icons {
     if extract(resource.read(result.file), icon.name) returns picture { picture == icon.picture }
@@ -58,7 +60,7 @@ pub fn choose(icons: [Icon], known: Size, to_try: [List<Size>]) -> (List<Entry>,
     invariant entries.size == at
     invariant every done, entry in entries {
       entry.parent == trials[done][choices[done]].parent
-        and entry.body == trials[done][choices[done]].body
+        and entry.body == trials[done][choices[done]].body.value
     }
 
     trial = trials[at][choices[at]]
@@ -67,7 +69,7 @@ pub fn choose(icons: [Icon], known: Size, to_try: [List<Size>]) -> (List<Entry>,
       shape: icon.picture.shape(),
       parent: trial.parent,
       checksum: checksum(icon.picture),
-      body: trial.body,
+      body: trial.body.value,
     })
 
     saved += links[at][0].cost - links[at][choices[at]].cost
@@ -83,9 +85,9 @@ pub fn choose(icons: [Icon], known: Size, to_try: [List<Size>]) -> (List<Entry>,
 }
 
 fn Trial.link(self) -> Link {
-  claim result.parent == @parent and result.cost == resource.stored_size(@parent, @body.size)
+  claim result.parent == @parent and result.cost == resource.stored_size(@parent, @body.value.size)
 
-  Link { parent: @parent, cost: resource.cost(@parent, @body.size) }
+  Link { parent: @parent, cost: resource.cost(@parent, @body.value.size) }
 }
 
 // Returns each icon's trials, of which the first stores it alone.
@@ -98,14 +100,17 @@ fn measure(icons: [Icon], known: Size, to_try: [List<Size>]) -> List<List<Trial>
     }
   }
 
+  // Copies have the same body from any one parent, so that's coded once and shared.
   pairs = pairs_to_try(to_try)
-  bodies = parallel.map(pairs, ((child, parent)) => body_for(icons, known, child, parent))
+  originals = repeats.originals(icons)
+  alike = repeats.group(pairs.map(((child, parent)) => (originals[child], child < known, parent)))
+  bodies =
+    parallel.map(alike.firsts, at => Frozen.of(body_for(icons, known, pairs[at].0, pairs[at].1)))
   var trials = List.filled(icons.size, List<Trial>())
-  for at, body in take bodies {
+  for at, (child, parent) in pairs {
     invariant every done in 0..at { has_trial(trials, pairs[done].0, pairs[done].1) }
 
-    (child, parent) = pairs[at]
-    trials[child].push(Trial { parent, body })
+    trials[child].push(Trial { parent, body: bodies[alike.group_of[at]] })
   }
 
   trials
@@ -136,9 +141,14 @@ pub fn encode(icons: [Icon], child: Size, parent: Size?) -> List<u8> {
 }
 
 fn restores(file: [u8], entries: [Entry], icons: [Icon]) -> Bool {
+  claim if result {
+    resource.read(file) returns packed and packed.entries == entries and stands_for(packed, icons)
+  }
+
   packed = resource.read(file) catch _ { return false }
-  unpacked = unpack(packed) catch _ { return false }
-  packed.entries == entries and unpacked == icons
+  packed.entries == entries
+    and entries.map(entry => entry.name) == icons.map(icon => icon.name)
+    and decodes_to(packed, icons, repeats.originals(icons))
 }
 
 // What an entry stands for, or none if it or one of its ancestors is damaged.
@@ -154,12 +164,21 @@ spec fn decoding_of(entry: Entry, parent: read Picture?) -> Picture? {
   if decode(entry, parent) returns picture { picture } else { none }
 }
 
+// The resource has just these names and pictures, so they're what `unpack` returns.
+pub spec fn stands_for(packed: Resource, icons: [Icon]) -> Bool {
+  packed.entries.size == icons.size and every at, icon in icons {
+    packed.entries[at].name == icon.name and picture_at(packed, at) == icon.picture
+  }
+}
+
 pub spec fn is_undamaged(packed: Resource) -> Bool {
   every at in 0..packed.entries.size { picture_at(packed, at) is not none }
 }
 
 // Decodes all the icons, a generation at a time.
 pub fn unpack(packed: Resource) -> List<Icon> fails Damaged {
+  claim never panics
+  claim terminates
   claim succeeds == is_undamaged(packed)
   claim if succeeds {
     result.size == packed.entries.size and every at, icon in result {
@@ -169,8 +188,8 @@ pub fn unpack(packed: Resource) -> List<Icon> fails Damaged {
 
   entries = packed.entries
   var pictures = List<Picture?>.filled(entries.size, none)
-  by_depth = List.filled_by(entries.size, at => at).sorted_by(at => packed.depths[at])
-  for generation in by_depth.chunks_by(at => packed.depths[at]) {
+  for depth, generation in ancestry.generations(packed.depths) {
+    invariant has_all_above(packed, pictures, depth)
     invariant pictures.size == entries.size
     invariant every at, known in pictures { known is none or known == picture_at(packed, at) }
 
@@ -178,6 +197,8 @@ pub fn unpack(packed: Resource) -> List<Icon> fails Damaged {
 
     prove every index, at in generation { picture_at(packed, at) == decoded[index] }
     for index, picture in take decoded {
+      invariant has_all_above(packed, pictures, depth)
+      invariant every done in 0..index { pictures[generation[done]] is not none }
       invariant pictures.size == entries.size
       invariant every at, known in pictures { known is none or known == picture_at(packed, at) }
 
@@ -206,6 +227,9 @@ fn decode_child(packed: Resource, at: Int, pictures: [Picture?]) -> Picture fail
     known is none or known == picture_at(packed, other)
   }
 
+  proved require 0 <= at < packed.entries.size
+    and has_all_above(packed, pictures, packed.depths[at])
+  claim never panics
   claim if succeeds { picture_at(packed, at) == result }
   claim if fails { not is_undamaged(packed) }
 
@@ -219,13 +243,29 @@ fn decode_child(packed: Resource, at: Int, pictures: [Picture?]) -> Picture fail
 pub fn decodes_to(packed: Resource, pool: [Icon], numbers: [Size]) -> Bool {
   proved require every number in numbers { number < pool.size }
   claim if result { is_undamaged(packed) }
+  claim if result {
+    every at in 0..packed.entries.size { picture_at(packed, at) == pooled(pool, numbers, at) }
+  }
 
   if numbers.size != packed.entries.size { return false }
-  verdicts = parallel.filled_by(numbers.size, at => is_link_right(packed, pool, numbers, at))
+
+  // Of the entries that store one picture in the same way, it only has to decode the first.
+  alike = repeats.group(List.filled_by(numbers.size, at => {
+    entry = packed.entries[at]
+    (
+      numbers[at],
+      entry.parent.map(parent => numbers[parent]),
+      entry.shape,
+      entry.checksum,
+      entry.body[..],
+    )
+  }))
+
+  verdicts = parallel.map(alike.firsts, at => is_link_right(packed, pool, numbers, at))
   if verdicts.has(false) { return false }
   prove every at in 0..numbers.size { link_holds(packed, pool, numbers, at) }
 
-  prove every at in 0..numbers.size { picture_at(packed, at) is not none } by {
+  prove every at in 0..numbers.size { picture_at(packed, at) == pooled(pool, numbers, at) } by {
     links_add_up(packed, pool, numbers, at)
   }
 

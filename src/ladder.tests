@@ -34,7 +34,7 @@ test "no other tree gives a smaller file" {
   for number in 0..256 {
     file = resource.write(List.filled_by(4, at => {
       trial = trials[at][(number >> (2 * at)) % 4]
-      Entry { ..entries[at], parent: trial.parent, body: trial.body }
+      Entry { ..entries[at], parent: trial.parent, body: trial.body.value }
     }))
 
     _ = resource.read(file) catch :bad_parents { continue }
@@ -126,4 +126,19 @@ test "the check of a rebuilt resource notices a wrong picture, body or count" {
   var changed = copy packed.entries
   changed[each(0..3)].body = [0x55; 9]
   expect not decodes_to(resource.read(resource.write(changed)), icons, [0, 1, 2])
+}
+
+test "the check notices a wrong entry among copies, though it skips those that are the same" {
+  icons = named(List.filled(4, icon(4)))
+  entries = resource.read(pack(icons, each(0, 1)).file).entries
+  var changed = copy entries
+  edit entry = changed[each(0..4)]
+  entry = each(
+    Entry { ..entry, body: [0x55; 9] },
+    Entry { ..entry, checksum: entry.checksum ^ 1 },
+    Entry { ..entry, shape: icon(2).shape() },
+  )
+
+  expect restores(resource.write(entries), entries, icons)
+  expect not restores(resource.write(changed), changed, icons)
 }

@@ -12,6 +12,7 @@ import ./listing
 import ./picture { Icon }
 import ./png
 import ./release { Release }
+import ./repeats
 import ./resource { Resource }
 import ./stale
 
@@ -93,7 +94,9 @@ fn run(command: Command) {
 fn pack(folder: cli.File, out: cli.File, link_count: Size) {
   // What's saved unpacks to the pictures in the files that were read, under those files' names.
   claim before save(_, contents) {
-    any read_png_files returned files { ladder.unpack(resource.read(contents)) == icons_in(files) }
+    any read_png_files returned files {
+      resource.read(contents) returns made and ladder.stands_for(made, icons_in(files))
+    }
   }
 
   // It's the file that the rules about cost are claimed of.
@@ -156,9 +159,16 @@ fn icons_in(files: [(Text, List<u8>)]) -> List<Icon> {
     }
   }
 
-  parallel.map(files, ((name, contents)) => {
-    picture = png.decode(contents) catch e { fail BadInput { message: "{name}: {e.message}" } }
-    Icon { name, picture }
+  // Files with the same bytes are decoded once.
+  alike = repeats.group(files.map(((_, contents)) => contents[..]))
+  pictures = parallel.map(alike.firsts, first => {
+    (name, contents) = files[first]
+    png.decode(contents) catch e { fail BadInput { message: "{name}: {e.message}" } }
+  })
+
+  parallel.filled_by(files.size, at => Icon {
+    name: files[at].0,
+    picture: pictures[alike.group_of[at]],
   })
 }
 

@@ -65,6 +65,7 @@ pub fn Encoder.finish(take self) -> List<u8> {
 
 // `offset` is how far the input's number is above the low end of the range.
 pub type Decoder { input: [u8], at: Size = 0, offset: u32 = 0, range: u32 = 0xffff_ffff }
+  claim @range >= min_range
 
 pub fn Decoder.new(input: [u8]) -> Decoder {
   var decoder = Decoder { input }
@@ -76,18 +77,21 @@ pub Decoder is Coder {
   fn code(edit self, _bit: Bool, chance: Chance) -> Bool {
     split = true_part(@range, chance)
     bit = @offset < split
-    if bit {
-      @range = split
-    } else {
+    var range = split
+    if not bit {
       @offset -= split
-      @range -= split
+      range = @range - split
     }
 
-    while @range < min_range {
+    while range < min_range {
+      invariant range > 0
+      decreases min_range - range
+
       @read_byte()
-      @range <<= 8
+      range <<= 8
     }
 
+    @range = range
     bit
   }
 }

@@ -49,6 +49,7 @@ pub data Entry { name: Text, shape: Shape, parent: Size?, checksum: u32, body: L
 pub type Resource { pub readonly entries: List<Entry>, pub readonly depths: List<Size> }
   // Even in a file that someone has forged, no picture is its own ancestor.
   claim ancestry.descends(@entries.map(entry => entry.parent), @depths)
+  claim every depth in @depths { depth <= @depths.size }
 
   // No name leads out of the folder that it's unpacked in.
   claim every entry in @entries { stays_inside(entry.name) }

@@ -10,7 +10,7 @@ spec fn are_measured(
   every child, own in trials {
     every trial in own {
       is_candidate(to_try, child, trial.parent)
-        and body_from(icons, known, child, trial.parent) == trial.body
+        and body_from(icons, known, child, trial.parent) == trial.body.value
     }
   }
 }
@@ -87,6 +87,13 @@ proof fn no_plan_costs_under(
     if is_possible(plan, to_try) { least <= plan_cost(plan, icons, known) }
   } by {
     if is_possible(plan, to_try) { plan_is_a_tree(links, icons, known, to_try, least, plan) }
+  }
+}
+
+// Every picture that has fewer ancestors than `depth` has been decoded.
+spec fn has_all_above(packed: Resource, pictures: [Picture?], depth: Int) -> Bool {
+  pictures.size == packed.depths.size and every at, own in packed.depths {
+    if own < depth { pictures[at] is not none }
   }
 }
 

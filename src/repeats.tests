@@ -1,0 +1,14 @@
+import ./samples { Alias, named }
+
+test "each key is in the group of the first that equals it" (numbers: List<u8>) {
+  keys = numbers.map(number => number % 5)
+  groups = group(keys)
+  expect groups.firsts.map(first => keys[first]) == Set.of(keys).keys()
+  for at, key in keys { expect keys.find(key) == groups.firsts[groups.group_of[at]] }
+}
+
+// A transposed picture has the same checksum, though it's no copy.
+test "an icon's original is the first with the same picture" (aliases: List<Alias>) {
+  pictures = aliases.map(alias => alias.picture())
+  for at, first in originals(named(pictures)) { expect pictures.find(pictures[at]) == first }
+}
