@@ -241,7 +241,8 @@ test "a resource can be read while it's packed again" with scenarios {
 }
 
 // Another program deflated these catalogs. r1 and twin differ only in their parents, and bad has a
-// wrong checksum.
+// wrong checksum. forged.ladder has a name that no file could have, and the two after it have odd
+// names that a file can.
 const foreign_resources: List<(Text, Text)> = [
   (
     "r1",
@@ -266,6 +267,22 @@ const foreign_resources: List<(Text, Text)> = [
     "SUNMRAFyFWABSBAAAEJdP1c/fzN9P19PP3V+P38zf3QffyMzAz9VHx90NxdHfzwPSxY/f3x3MwMzf39/Pz99Bzd/"
       + "D1MNPAVPPH98MQ93TUB6XF5udkBISEBARlxebnZASEhAQGZcXm52QEhQQEBWXF5udkBocEAfAAAMDSJGAQAMDSJG"
       + "AAAnel05AABBQUFBSl9yIg==",
+  ),
+  (
+    "forged.ladder",
+    "SUNMRAFlFWABSBAAAEJxfnQcX30/P38fT3cHMz9xP3NvP393fD81HHxnfz8wMRcPBhwHD39/dT9dP38zV3x8THVP"
+      + "Pzx/fxQ/Pz9zDQ9/TEBmXF5udkBISEBAb0lDUW9JfXVcXm52QEhIQD8AAAwNIkYAAAwNIkZoB00r",
+  ),
+  (
+    "good.ladder",
+    "SUNMRAFxFWABSBAAAEJff1d/O30PP38xPxQzPzx3PX8wPTx3DzM9F311P0d0Vx8fN14/PxxwBz83dT9/X3N8fz8/"
+      + "DX84bw9fDDx8fA19T0BSakZmTE52ekBISEBAVmpGZkxOdnpASGBAQHd5Y0lMTnZ6QGhQQD8AAAwNIkYAACd6XTkA"
+      + "AG9eUC9rdl99",
+  ),
+  (
+    "private.ladder",
+    "SUNMRAFjFWABSBAAAEI/AUU1HzF/Q3cfLwdfPXB/Pj8/fzN8c38/HXx3cz0fD1M/fFQ9f3c/djc/f38/Vw8PPDA8"
+      + "fHczPVc/H1Z3Pz98Q0BfSUNdX0l9SV9JfUNfSX1BXE52ZkBwcEA/AAAMDSJGXS5vGA==",
   ),
 ]
 
@@ -388,6 +405,37 @@ test "a patch can be applied while it's made again" with scenarios {
   with_foreign_resources(() => {
     expect run_command("diff r1 twin up").exit_code == 0
     check_concurrent("diff r1 r2 up", "apply r1 up out")
+  })
+}
+
+test "every command refuses a name that no file could have" with scenarios {
+  with_foreign_resources(() => {
+    write_file("icons/old.png", "old\n")
+    expect run_command("diff good.ladder good.ladder up").exit_code == 0
+    for command in [
+      "list forged.ladder",
+      "unpack forged.ladder icons --prune",
+      "get forged.ladder a.png icons/got.png",
+      "diff good.ladder forged.ladder icons/patch.png",
+      "diff forged.ladder good.ladder icons/patch.png",
+      "apply forged.ladder up icons/out.png",
+    ] {
+      expect run_command(command)
+        == refusal(1, "forged.ladder: a name in it is one that no file could have")
+      expect files_in("icons") == ["old.png"]
+    }
+  })
+}
+
+test "names that aren't UTF-8, or have private-use characters, come back" with scenarios {
+  with_foreign_resources(() => {
+    write_file("icons/old.png", "old\n")
+    expect run_command("unpack good.ladder icons --prune")
+      == CommandResult { stdout: "removed old.png\n" }
+    expect run_command("pack icons again.ladder") is CommandResult { exit_code: 0, stdout: "", .. }
+    expect run_command("diff good.ladder again.ladder none")
+      is CommandResult { exit_code: 0, stdout: "", .. }
+    expect run_command("unpack private.ladder private") == CommandResult {}
   })
 }
 

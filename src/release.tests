@@ -111,6 +111,13 @@ test "a patch can't make one icon's name the folder of another" {
   expect apply(first().file, forged(first(), :whole(new_file), new_file)) fails :damaged
 }
 
+// The two private-use characters stand for bytes that together are é, which is spelled as itself.
+test "a patch can't give a name that no file could have" {
+  icons = ["a.png", "\u{10fec3}\u{10fea9}.png"].map(name => Icon { name, picture: icon(2) })
+  new_file = resource.write(ladder.choose(icons, 0, [[], []]).0)
+  expect apply(first().file, forged(first(), :whole(new_file), new_file)) fails _
+}
+
 test "a patch that gives another resource than it says is refused" {
   expect apply(first().file, forged(first(), :whole(first().file), second().file)) fails :damaged
 }
