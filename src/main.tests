@@ -4,6 +4,10 @@ import server/scenarios {
   CommandResult, check_all_or_nothing, check_concurrent, main_host, read_file, read_file_bytes,
   run_command, start_command, write_file,
 }
+import sha256 { sha256 }
+import ./delta { Delta }
+import ./layout { Edits, Slot }
+import ./patch { Contents, Patch }
 import ./picture { Picture, Shape }
 import ./plain_png { Recipe, formats }
 import ./resource { Entry }
@@ -423,6 +427,71 @@ test "every command refuses a name that no file could have" with scenarios {
       expect run_command(command)
         == refusal(1, "forged.ladder: a name in it is one that no file could have")
       expect files_in("icons") == ["old.png"]
+    }
+  })
+}
+
+// A character from U+10FE80 on stands for a byte. Some runs of those are UTF-8: é, U+FFFD, and
+// U+10FEC3 itself.
+const name_pieces: List<Text> = [
+  "a",
+  "é",
+  "a/a",
+  "\u{fffd}",
+  "\u{e000}",
+  "\u{10fe2f}",
+  "\u{10fec3}",
+  "\u{10fea9}",
+  "\u{10feff}",
+  "\u{10feef}\u{10febf}\u{10febd}",
+  "\u{10fef4}\u{10fe8f}\u{10febb}\u{10fe83}",
+]
+
+type FewPieces = List<u8> where it.size <= 4
+
+// Asks the disk whether a file can be listed under that very name.
+fn can_be_listed(name: Str) -> Bool {
+  folder = io.Folder.open_or_create("probe")
+  {
+    if name.cut_last('/') is (above, some(_)) { folder.make_folders(above) }
+    folder.save(name, "")
+  } catch io.Error { reason: :invalid, .. } {
+    return false
+  }
+
+  folder.walk(enter: _ => true).any(entry => entry.name == name)
+}
+
+test "apply gives a name, and unpack writes it, just if a file can have it" (
+  pieces: FewPieces,
+  is_whole: Bool,
+) with scenarios {
+  name = pieces.map(piece => name_pieces[piece % name_pieces.size]).join("") + ".png"
+  (old_file, new_file) = (resource.write([blank("0.png")]), resource.write([blank(name)]))
+  edits = Edits { removed: [0], added: [name], revised: [(0, Slot { picture: 0, parent: none })] }
+  contents: Contents = if is_whole {
+    :whole(new_file)
+  } else {
+    :delta(Delta { edits, carried: [] })
+  }
+
+  scenarios.run(main, autostart: false, () => {
+    write_file("old", old_file)
+    write_file("new", new_file)
+    write_file("up", patch.write(Patch {
+      old_digest: sha256(old_file),
+      new_digest: sha256(new_file),
+      contents,
+    }))
+
+    (applied, unpacked) = (run_command("apply old up out"), run_command("unpack new icons"))
+    if can_be_listed(name) {
+      expect applied == CommandResult {} and read_file_bytes("out") == new_file
+      expect unpacked == CommandResult {}
+    } else {
+      expect applied == refusal(1, "up: a name in it is one that no file could have")
+      expect unpacked == refusal(1, "new: a name in it is one that no file could have")
+      expect read_file_bytes("out") is none and not is_folder("icons")
     }
   })
 }

@@ -17,6 +17,7 @@ import crc
 import cursor
 import gzip
 import leb128
+import system
 import ./ancestry
 import ./codec
 import ./patch
@@ -56,6 +57,11 @@ pub type Resource { pub readonly entries: List<Entry>, pub readonly depths: List
 
   // No name is that of another kind of file, which unpacking would replace.
   claim every entry in @entries { is_png_name(entry.name) }
+
+  // Each name is what a listing of a folder gives for some file, so `unpack` can ask for that file.
+  claim every entry in @entries {
+    system.escaped_name(system.raw_name_bytes(entry.name)) == entry.name.bytes
+  }
 
   // However well the catalog deflates, a name can't cost more to show or to save than a real one.
   claim every entry in @entries { entry.name.size <= max_name_size }
