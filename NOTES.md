@@ -92,6 +92,10 @@ None.
   even if `get` asks for another icon. They decode nothing and write nothing. Like `pack`, they exit
   with 1, say that the picture is "too large", and give the limits.
 - An icon's name has at most 4,096 bytes, and a resource with a longer one is refused as damaged.
+- Every command refuses a resource with a name that no file could have, even as `apply`'s OLD, and
+  `apply` refuses a patch that gives one. They exit with 1, say that a "name" is at fault, and write
+  and remove nothing. That's a name whose private-use characters stand for bytes that are valid
+  UTF-8, which `pack` stores as the character itself. U+FFFD is no exception.
 - A name that only some disks can hold is the disk's refusal: `unpack` exits with 2 there, and
   `diff` and `apply` accept it.
 - A resource or a patch of another version is refused. The models' constants are part of the format.
@@ -117,7 +121,8 @@ None.
   1,500 for removing that folder, 20,000 for renaming 48x48 to 48, and 200 for no change. Applying
   each is quicker than packing Adwaita.
 - A patch fits only the very bytes that it was made from. `apply` says that it's for "another
-  resource" if OLD is any other, even a damaged copy of the right one.
+  resource" if OLD is any other, even a damaged copy of the right one, unless it has a name that no
+  file could have.
 - `apply` refuses a patch that's damaged or cut short, and says that a resource "isn't a patch".
   Given a patch where a resource belongs, every command says that it "is a patch".
 - `diff` refuses an OLD or NEW that `unpack` would, for the same reason, and names the file.

@@ -25,7 +25,8 @@ The exit code is 1 for a damaged or refused input or an unknown icon, and 2 for 
 or a file that can't be read or written. A name that only some disks can hold, such as one with a
 part over 255 bytes, is the disk's refusal and no fault of the resource. So `unpack` exits with 2 on
 such a disk, and `diff` and `apply` accept the name. It's the same with Mail.png and mail.png, on a
-disk that ignores case and so makes one file of them.
+disk that ignores case and so makes one file of them. A name that no file could have, which takes a
+forger, is refused by every command with 1.
 
 | Set | As PNG | Each alone | Packed | `pack` | `unpack` |
 |-|-:|-:|-:|-:|-:|
@@ -143,7 +144,8 @@ with its CRC-32. That catches accidents, but not a forger.
 - Decoding a picture never panics, whatever its body and its parent's pixels are, and nor does
   decoding all of a resource's. That writing a PNG never panics is only tested.
 - A resource that's accepted has no cycle, no missing parent, no name twice, and no name that starts
-  with `/`, has a `..` part or is over 4,096 bytes, even if it was forged.
+  with `/`, has a `..` part or is over 4,096 bytes, even if it was forged. Each name is spelled as a
+  folder's listing would spell some string of bytes, so no two names have the same bytes.
 - `get` decodes only the icon and its ancestors, so damage to other icons' bodies doesn't stop it.
   It gives the same picture as `unpack`. It does need the index, and refuses a file that's cut
   short.
@@ -203,8 +205,8 @@ That it never fails is only tested.
 - Whoever made the patch, the result's index is accepted and every icon in it decodes, so it has all
   that's proved above of an accepted resource.
 
-It isn't proved that `unpack` can write all of the result's names, and a forged patch can give one
-that it can't write on any disk. That no name is another's folder is only tested.
+That `unpack` can write every such name, on a disk that can hold it, is only tested. So is that no
+name is another's folder.
 
 **Proved.**
 - No patch is over 200 bytes larger than the new resource.

@@ -492,7 +492,12 @@ fn apply(from: cli.File, patch: cli.File, out: cli.File) {
   protect(from, out)
   protect(patch, out)
   old_file = io.read(from.path())
-  resource.check_kind(old_file) catch e { fail refusal_of(from, e.message) }
+
+  // Any other fault in it is left to the patch, which then says that it's for another resource.
+  _ = resource.read(old_file) catch e {
+    if e is :not_a_resource | :is_a_patch | :impossible_name { fail refusal_of(from, e.message) }
+  }
+
   patch_file = io.read(patch.path())
   new_file = release.apply(old_file, patch_file) catch e { fail refusal_of(patch, e.message) }
   save(out, new_file)

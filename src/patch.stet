@@ -22,6 +22,7 @@ pub table Invalid  | message: Text {
   unknown_version  | "it's from another version of this program"
   damaged          | "it's damaged or cut short"
   too_large        | "a picture in it is {picture.too_large}"
+  impossible_name  | resource.Invalid.impossible_name.message
   another_resource | "it's a patch for another resource"
 }
 

@@ -72,6 +72,7 @@ pub fn apply(old_file: [u8], patch_file: [u8]) -> List<u8> fails Invalid {
   new_file = build(old_file, found.contents) catch failure {
     fail match failure {
       resource.Invalid(:too_large) => Invalid.too_large
+      resource.Invalid(:impossible_name) => Invalid.impossible_name
       else => Invalid.damaged
     }
   }

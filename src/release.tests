@@ -115,7 +115,7 @@ test "a patch can't make one icon's name the folder of another" {
 test "a patch can't give a name that no file could have" {
   icons = ["a.png", "\u{10fec3}\u{10fea9}.png"].map(name => Icon { name, picture: icon(2) })
   new_file = resource.write(ladder.choose(icons, 0, [[], []]).0)
-  expect apply(first().file, forged(first(), :whole(new_file), new_file)) fails _
+  expect apply(first().file, forged(first(), :whole(new_file), new_file)) fails :impossible_name
 }
 
 test "a patch that gives another resource than it says is refused" {

@@ -39,6 +39,7 @@ pub table Invalid | message: Text {
   bad_index       | "its index is damaged"
   unsafe_name     | "a name in it isn't a plain relative path"
   not_png_name    | `a name in it doesn't end in ".png"`
+  impossible_name | "a name in it is one that no file could have"
   name_is_folder  | "a name in it is both a file and a folder"
   too_large       | "a picture in it is {picture.too_large}"
   bad_parents     | "its dependencies form a cycle, or lead to a missing picture"
@@ -155,6 +156,7 @@ pub fn read(file: [u8]) -> Resource fails Invalid {
 
   check_kind(file)
   entries = read_entries(file) catch cursor.Error(_) { fail Invalid.wrong_size }
+  if not entries.all(entry => is_possible_name(entry.name)) { fail Invalid.impossible_name }
   for at, entry in entries {
     if not is_png_name(entry.name) { fail Invalid.not_png_name }
     if entry.name.size > max_name_size { fail Invalid.bad_index }
@@ -168,7 +170,7 @@ pub fn read(file: [u8]) -> Resource fails Invalid {
 }
 
 // Goes by the first bytes alone.
-pub fn check_kind(file: [u8]) fails Invalid {
+fn check_kind(file: [u8]) fails Invalid {
   if file.starts_with(patch.magic) { fail Invalid.is_a_patch }
   if not file.starts_with(magic) { fail Invalid.not_a_resource }
 }
@@ -228,6 +230,13 @@ pub fn Resource.check_folders(self) fails Invalid {
 }
 
 pub fn is_png_name(name: Str) -> Bool { name.lower_ascii().ends_with(".png") }
+
+// Private-use characters stand for a name's bytes that aren't UTF-8, so those that stand for valid
+// UTF-8 are no file's. `encode_file_name` isn't enough, since it lets U+FFFD be spelled in two
+// ways.
+fn is_possible_name(name: Str) -> Bool {
+  system.decode_file_name(system.raw_name_bytes(name)) == name
+}
 
 fn is_safe_name(name: Str) -> Bool {
   name.split('/').all(part => part != "" and part != "." and part != "..")
