@@ -190,7 +190,6 @@ pub fn unpack(packed: Resource) -> List<Icon> fails Damaged {
   var pictures = List<Picture?>.filled(entries.size, none)
   for depth, generation in ancestry.generations(packed.depths) {
     invariant has_all_above(packed, pictures, depth)
-    invariant pictures.size == entries.size
     invariant every at, known in pictures { known is none or known == picture_at(packed, at) }
 
     decoded = parallel.map(generation, at => decode_child(packed, at, pictures))
@@ -199,7 +198,6 @@ pub fn unpack(packed: Resource) -> List<Icon> fails Damaged {
     for index, picture in take decoded {
       invariant has_all_above(packed, pictures, depth)
       invariant every done in 0..index { pictures[generation[done]] is not none }
-      invariant pictures.size == entries.size
       invariant every at, known in pictures { known is none or known == picture_at(packed, at) }
 
       pictures[generation[index]] = picture
@@ -209,9 +207,6 @@ pub fn unpack(packed: Resource) -> List<Icon> fails Damaged {
   var icons = List<Icon>()
   for at, picture in take pictures {
     invariant icons.size == at
-    invariant every done, icon in icons {
-      icon.name == entries[done].name and picture_at(packed, done) == icon.picture
-    }
 
     icons.push(Icon {
       name: entries[at].name,

@@ -84,7 +84,7 @@ pub Decoder is Coder {
     }
 
     while range < min_range {
-      invariant range > 0
+      invariant range > 0  // So each shift makes it larger.
       decreases min_range - range
 
       @read_byte()

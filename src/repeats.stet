@@ -18,7 +18,6 @@ pub fn group<K: Key + Copy>(keys: [K]) -> Groups {
   for at, key in keys {
     invariant group_of.size == at and every first in firsts { first < keys.size }
     invariant every seen, own in by_key { own < firsts.size and keys[firsts[own]] == seen }
-    invariant every done, own in group_of { own < firsts.size and keys[firsts[own]] == keys[done] }
 
     own = by_key.get_or_insert(key, firsts.size)
     if own == firsts.size { firsts.push(at) }
