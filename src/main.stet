@@ -263,6 +263,12 @@ fn save_icon(target: io.Folder, name: Str, contents: [u8], is_link: Bool) {
 }
 
 fn replace_link(target: io.Folder, name: Str, contents: [u8]) {
+  claim never uses files except [
+    file_changes.with_uncommitted_file_in,
+    system.OpenFile.write_at,
+    file_changes.PendingFile.commit_unsynced,
+  ]
+
   claim before file_changes.with_uncommitted_file_in(_, to, _, _) { to == name }
   claim before file_changes.PendingFile.commit_unsynced(_) {
     last system.OpenFile.write_at(_, at, written) returned _ and at == 0 and written == contents
