@@ -34,7 +34,7 @@ forger, is refused by every command with 1.
 | The demo with 8 copies of each, 972 pictures | 806,364 | 331,622 | 19,915 | 0.2 s | 0.1 s |
 | GNOME's Adwaita, 4,847 pictures | 5,228,707 | 2,031,873 | 1,250,796 | 4.7 s | 0.6 s |
 | Its 512x512, 74 pictures | 1,430,693 | 476,355 | 358,422 | 2.1 s | 0.4 s |
-| Those with 40 aliases of each, 3,034 pictures | 58,658,413 | 19,509,220 | 427,656 | 4.1 s | 2.1 s |
+| With 40 aliases of each, 3,034 pictures | 58,658,413 | 19,509,220 | 427,656 | 4.1 s | 2.1 s |
 
 Sizes are in bytes, and times are on four cores. All the pictures are held in memory, and packing
 takes about 10 bytes a pixel, or 4 for a copy, which isn't coded again. These cost more:
