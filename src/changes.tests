@@ -1,6 +1,6 @@
 import ./listing
-import ./picture { Picture, Shape }
-import ./resource { Entry }
+import ./picture { Picture }
+import ./resource
 import ./samples { IconSet }
 
 fn picture_named(icons: [Icon], name: Str) -> Picture? {
@@ -38,7 +38,6 @@ test "a name is shown as it is in a listing" {
   expect text([Change { kind: :added, name }, Change { kind: :removed, name: "b.png" }])
     == "added {shown}\nremoved b.png\n"
 
-  shape = Shape { width: 1, height: 1, is_deep: false }
-  file = resource.write([Entry { name, shape, parent: none, checksum: 0, body: [] }])
+  file = resource.write([samples.blank(name)])
   expect listing.text(resource.read(file)).contains(" {shown} ")
 }

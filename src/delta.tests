@@ -1,9 +1,5 @@
 import ./ancestry
-import ./samples { IconSet, icon, named, noise }
-
-fn release_of(icons: [Icon], link_count: Size = 8) -> Release {
-  Release.of(ladder.pack(icons, link_count).file)
-}
+import ./samples { IconSet, icon, named, noise, release_of }
 
 fn delta_of(from: Release, to: Release) -> Delta { between(from, to) else panic("pack wrote it") }
 

@@ -1,5 +1,3 @@
-import ./picture { Shape }
-import ./resource { Entry }
 import ./samples
 
 // Each name is missing, or has a picture and a number that picks its parent.
@@ -18,9 +16,8 @@ fn Draft.layout(self) -> Layout {
 }
 
 fn resource_of(layout: Layout) -> Resource {
-  shape = Shape { width: 1, height: 1, is_deep: false }
   resource.read(resource.write(List.filled_by(layout.names.size, at => {
-    Entry { name: layout.names[at], shape, parent: layout.slots[at].parent, checksum: 0, body: [] }
+    samples.blank(layout.names[at], layout.slots[at].parent)
   })))
 }
 

@@ -1,9 +1,9 @@
-import ./picture { Shape }
+import ./picture { Side }
 import ./resource { Entry }
+import ./samples { blank }
 
-fn entry(name: Str, side: picture.Side, parent: Size?, body_size: Size) -> Entry {
-  shape = Shape { width: side, height: side, is_deep: false }
-  Entry { name, shape, parent, checksum: 0, body: List.filled(body_size, 1) }
+fn entry(name: Str, side: Side, parent: Size?, body_size: Size) -> Entry {
+  Entry { ..blank(name, parent, side, side), body: List.filled(body_size, 1) }
 }
 
 test "each picture is shown below its parent" {

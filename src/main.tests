@@ -8,10 +8,9 @@ import sha256 { sha256 }
 import ./delta { Delta }
 import ./layout { Edits, Slot }
 import ./patch { Contents, Patch }
-import ./picture { Picture, Shape }
+import ./picture { Picture }
 import ./plain_png { Recipe, formats }
-import ./resource { Entry }
-import ./samples { icon }
+import ./samples { blank, icon }
 
 fn ladder_of_icons() -> List<Icon> {
   [
@@ -123,12 +122,6 @@ test "a damaged resource writes no icons" with scenarios {
   })
 }
 
-// A transparent picture needs no body.
-fn blank(name: Str, parent: Size? = none) -> Entry {
-  shape = Shape { width: 10, height: 10, is_deep: false }
-  Entry { name, shape, parent, checksum: 0x4622_0d0c, body: [] }
-}
-
 test "a resource is refused if any name doesn't end in .png" with scenarios {
   names = each([".git/config", "a.png"], ["a.png", "b.png/run.sh"])
   scenarios.run(main, autostart: false, () => {
@@ -144,10 +137,8 @@ test "a resource is refused if any name doesn't end in .png" with scenarios {
 }
 
 test "a name may end in .png in any case of letters, and be nothing more" with scenarios {
-  shape = Shape { width: 10, height: 3, is_deep: false }
-  low = Entry { ..blank("b/c.Png"), shape, checksum: 0x395d_7a27 }
   scenarios.run(main, autostart: false, () => {
-    write_file("r", resource.write([blank(".png"), blank("A.PNG", 0), low]))
+    write_file("r", resource.write([blank(".png"), blank("A.PNG", 0), blank("b/c.Png", height: 3)]))
     expect run_command("list r").stdout.lines() == [
       "bytes   size  icon     predicted from",
       "    6  10x10  .png     -",

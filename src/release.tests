@@ -3,11 +3,7 @@ import ./delta { Delta }
 import ./layout { Edits, Slot }
 import ./picture { Shape }
 import ./resource { Entry }
-import ./samples { IconSet, icon, named }
-
-fn release_of(icons: [Icon], link_count: Size = 8) -> Release {
-  Release.of(ladder.pack(icons, link_count).file)
-}
+import ./samples { IconSet, icon, named, release_of }
 
 fn with_entries(entries: [Entry]) -> Release { Release.of(resource.write(entries)) }
 

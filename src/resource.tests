@@ -1,15 +1,11 @@
-fn entry(name: Str, parent: Size? = none, body: [u8] = [], side: Side = 2) -> Entry {
-  Entry {
-    name,
-    shape: Shape { width: side, height: side, is_deep: false },
-    parent,
-    checksum: 7,
-    body,
-  }
-}
+import ./samples { blank }
 
 fn ladder() -> List<Entry> {
-  [entry("16/é.png", 2, [1, 2]), entry("16/ü.png", 0), entry("32/é.png", none, [3])]
+  [
+    Entry { ..blank("16/é.png", 2), body: [1, 2] },
+    blank("16/ü.png", 0),
+    Entry { ..blank("32/é.png"), body: [3] },
+  ]
 }
 
 test "reading undoes writing" {
@@ -20,13 +16,13 @@ test "reading undoes writing" {
 
 test "names that share more than 255 bytes read back" {
   folder = "é".repeat(200)
-  entries = [entry("{folder}/a.png"), entry("{folder}/b.png")]
+  entries = [blank("{folder}/a.png"), blank("{folder}/b.png")]
   expect read(write(entries)).entries == entries
 }
 
 test "the file's size changes by just a picture's cost" (parent: u16?, body: List<u8>) {
   position = parent.map(number => Size(number))
-  growth = write([entry("a.png", position, body)]).size - write([entry("a.png")]).size
+  growth = write([Entry { ..blank("a.png", position), body }]).size - write([blank("a.png")]).size
   expect growth == cost(position, body.size) - cost(none, 0)
 }
 
@@ -42,25 +38,25 @@ test "a file that's cut short or too long, or whose index has changed, is refuse
 }
 
 test "a forged index is refused" {
-  expect read(write([entry("a.png", 1), entry("b.png", 0)])) fails :bad_parents
-  expect read(write([entry("a.png", 1)])) fails :bad_parents
-  expect read(write([entry("a.png"), entry("a.png")])) fails :bad_index
-  expect read(write([entry("a.png", side: 4096)])) fails :bad_index
+  expect read(write([blank("a.png", 1), blank("b.png", 0)])) fails :bad_parents
+  expect read(write([blank("a.png", 1)])) fails :bad_parents
+  expect read(write([blank("a.png"), blank("a.png")])) fails :bad_index
+  expect read(write([blank("a.png", width: 4096, height: 4096)])) fails :bad_index
   expect read(write([
-    entry(each("/a.png", "../a.png", "a/../../b.png", "a//b.png", "./a.png")),
+    blank(each("/a.png", "../a.png", "a/../../b.png", "a//b.png", "./a.png")),
   ])) fails :unsafe_name
 }
 
 test "a name that only comes close to ending in .png is refused" {
   name = each("", "a/", "png", "apng", "a.pn", "a.png/", "a.png ", "a.png\n", "a.png.sh", "a.pnɡ")
-  expect read(write([entry(name)])) fails :not_png_name
+  expect read(write([blank(name)])) fails :not_png_name
 }
 
 test "a name that's another's folder is found, whichever names come between them" {
   all = ["a.png", "a.png-b.png", "a.png.png", "a.png.png/b.png", "a.png/b/c.png", "a.png0.png"]
   subset = each(0..64)
   names = all.filter(name => (subset >> (all.find(name) else 0)) % 2 == 1)
-  packed = read(write(names.map(name => entry(name))))
+  packed = read(write(names.map(name => blank(name))))
   if names.any(name => names.any(other => other.starts_with("{name}/"))) {
     expect packed.check_folders() fails :name_is_folder
   } else {
@@ -69,28 +65,28 @@ test "a name that's another's folder is found, whichever names come between them
 }
 
 test "a name may be as long as a path, but no longer" {
-  longest = [entry(".png".pad_start(4096, 'a'))]
+  longest = [blank(".png".pad_start(4096, 'a'))]
   expect read(write(longest)).entries == longest
-  expect read(write([entry(".png".pad_start(each(4097, 1_000_000), 'a'))])) fails :bad_index
+  expect read(write([blank(".png".pad_start(each(4097, 1_000_000), 'a'))])) fails :bad_index
 }
 
 // Makes a file with any catalog, one record and a correct checksum.
 fn with_catalog(catalog: [u8]) -> List<u8> {
   var file = concat([magic, [version]])
   cursor.put_length_prefixed(edit file, gzip.compress(catalog, format: :raw))
-  put_record(edit file, none, 0, 7)
+  put_record(edit file, none, 0, blank("a.png").checksum)
   file.put_le32(crc.crc32(0, file))
   file
 }
 
 test "a forged catalog is refused" {
-  expect read(with_catalog(concat([[0], "a.png", [0, 2, 2, 0]]))).entries == [entry("a.png")]
+  expect read(with_catalog(concat([[0], "a.png", [0, 10, 10, 0]]))).entries == [blank("a.png")]
   forgeries: List<List<u8>> = [
-    concat([[1], "a.png", [0, 2, 2, 0]]),       // There's no name to share with.
-    concat([[0, 0xff], ".png", [0, 2, 2, 0]]),  // The name isn't UTF-8.
-    concat([[0], "a.png", [0, 0, 2, 0]]),       // The width is 0.
-    concat([[0], "a.png", [0, 2, 2, 2]]),       // There's no such depth.
-    concat([[0], "a.png", [0, 2, 2]]),          // The line is cut short.
+    concat([[1], "a.png", [0, 10, 10, 0]]),       // There's no name to share with.
+    concat([[0, 0xff], ".png", [0, 10, 10, 0]]),  // The name isn't UTF-8.
+    concat([[0], "a.png", [0, 0, 10, 0]]),        // The width is 0.
+    concat([[0], "a.png", [0, 10, 10, 2]]),       // There's no such depth.
+    concat([[0], "a.png", [0, 10, 10]]),          // The line is cut short.
   ]
   expect read(with_catalog(each(forgeries))) fails :bad_index
 }

@@ -1,6 +1,10 @@
-// Pictures for the tests of several modules.
+// Pictures, entries and releases for the tests of several modules.
+import crc
 import random
-import ./picture { Icon, Picture, Pixel, Plane, Side, rgba }
+import ./ladder
+import ./picture { Icon, Picture, Pixel, Plane, Shape, Side, rgba }
+import ./release { Release }
+import ./resource { Entry }
 
 pub type SmallSide = Int where 1 <= it <= 9
 
@@ -96,4 +100,15 @@ pub fn icon(side: Side, theme: Theme = :light, design: Int = 0) -> Picture {
 
 pub fn named(pictures: [Picture]) -> List<Icon> {
   List.filled_by(pictures.size, at => Icon { name: "{at.zero_pad(4)}.png", picture: pictures[at] })
+}
+
+// The entry of a transparent picture, which needs no body, alone or from another such picture.
+pub fn blank(name: Str, parent: Size? = none, width: Side = 10, height: Side = 10) -> Entry {
+  shape = Shape { width, height, is_deep: false }
+  checksum = crc.crc32(0, List.filled(4 * width * height, u8(0)))
+  Entry { name, shape, parent, checksum, body: [] }
+}
+
+pub fn release_of(icons: [Icon], link_count: Size = 8) -> Release {
+  Release.of(ladder.pack(icons, link_count).file)
 }
