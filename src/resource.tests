@@ -47,6 +47,14 @@ test "a forged index is refused" {
   ])) fails :unsafe_name
 }
 
+test "of several faults, an impossible name is reported, or else the first entry's" {
+  (no_body, script) = (blank("a.png", width: 4096, height: 4096), blank("b.sh"))
+  expect read(write([no_body, script, blank("\u{10fec3}\u{10fea9}.png")])) fails :impossible_name
+  expect read(write([no_body, script])) fails :bad_index
+  expect read(write([blank("../a.png"), script])) fails :unsafe_name
+  expect read(write([blank("../a.sh")])) fails :not_png_name
+}
+
 test "a name that only comes close to ending in .png is refused" {
   name = each("", "a/", "png", "apng", "a.pn", "a.png/", "a.png ", "a.png\n", "a.png.sh", "a.pnɡ")
   expect read(write([blank(name)])) fails :not_png_name

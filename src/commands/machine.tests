@@ -42,9 +42,13 @@ pub fn with_caseless_disk(names: [Text], scene: fn()) {
   })
 }
 
-// Another program deflated these catalogs. r1 and twin differ only in their parents, and bad has a
-// wrong checksum. forged.ladder has a name that no file could have, and the two after it have odd
-// names that a file can.
+// Another program deflated these catalogs.
+// - r1 and twin differ only in their parents, r2 is a later release, and bad has a wrong checksum.
+// - forged.ladder has a name that no file could have, and good.ladder and private.ladder have odd
+//   names that a file can.
+// - nested.ladder has a.png and a.png/b.png.
+// - two.ladder has a name that doesn't end in .png, and then one that no file could have.
+// - In hurt.ladder, b.png is damaged, c.png is stored from it, and d.png from a.png.
 const foreign_resources: List<(Text, Text)> = [
   (
     "r1",
@@ -85,6 +89,22 @@ const foreign_resources: List<(Text, Text)> = [
     "private.ladder",
     "SUNMRAFjFWABSBAAAEI/AUU1HzF/Q3cfLwdfPXB/Pj8/fzN8c38/HXx3cz0fD1M/fFQ9f3c/djc/f38/Vw8PPDA8"
       + "fHczPVc/H1Z3Pz98Q0BfSUNdX0l9SV9JfUNfSX1BXE52ZkBwcEA/AAAMDSJGXS5vGA==",
+  ),
+  (
+    "nested.ladder",
+    "SUNMRAFkFWABSBAAAEIddzd/Pz9NP10zdBc/P0x3T3crPz8NP101HD93Pz9PFw9/DT9/U187f01MDz18H3MwTT8d"
+      + "ME88PXR9YH9/Pz99T0BWXF5uTkBoaEBAVlxebk58dlxebk5AaFBAPwAADA0iRgAAJ3pdOSUpVnQ=",
+  ),
+  (
+    "two.ladder",
+    "SUNMRAFlFWABSBAAAEI9V3dMczYdCV4PNwcTT30/PzcUczF/P391ED90d3N8ExtPPxMfP0M/P39Nfz9MV08/H39/"
+      + "f38zM3w/M1N/cz9/T0BOQnFJcUBoaEBAb2VTeW9lY21CYUF+QGhoQD8AAAwNIkYAAAwNIkZlGARl",
+  ),
+  (
+    "hurt.ladder",
+    "SUNMRAFyFWABSBAAAEI3fwV/AE0/PH1zdzQ/PHV8b3M9fV9Hf35VXz12fzw/PTE/P09DTX8Hf39/PBc/QxMzf38z"
+      + "cz9xPRw8Dz98Pnx8T0BubGlJYUBQcEBAXmxpSWFASEhAQH5saUlhQEhIQEBBbGlJYUBQcEA/AAR5L3pFAABBQUFB"
+      + "AgAMDSJGAQB5L3pFWEsSM2poXxs=",
   ),
 ]
 

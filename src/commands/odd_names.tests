@@ -69,6 +69,13 @@ test "every command refuses a name that no file could have" with scenarios {
   })
 }
 
+test "a name that no file could have is reported before an earlier name's fault" with scenarios {
+  with_foreign_resources(() => {
+    expect run_command("list two.ladder")
+      == refusal(1, "two.ladder: a name in it is one that no file could have")
+  })
+}
+
 // A character from U+10FE80 on stands for a byte. Some runs of those are UTF-8: é, U+FFFD, and
 // U+10FEC3 itself.
 const name_pieces: List<Text> = [
@@ -131,5 +138,18 @@ test "apply gives a name, and unpack writes it, just if a file can have it" (
       expect unpacked == refusal(1, "new: a name in it is one that no file could have")
       expect read_file_bytes("out") is none and not is_folder("icons")
     }
+  })
+}
+
+test "a name that's another's folder is listed, but diff refuses it" with scenarios {
+  with_foreign_resources(() => {
+    expect run_command("list nested.ladder") == CommandResult {
+      stdout: "bytes   size  icon         predicted from\n"
+        + "    6  10x10  a.png        -\n"
+        + "    6   10x3  a.png/b.png  -\n",
+    }
+
+    expect run_command("diff nested.ladder nested.ladder up")
+      == refusal(1, "nested.ladder: a name in it is both a file and a folder")
   })
 }
