@@ -6,9 +6,9 @@ import shutil
 import sys
 import tempfile
 
-sys.dont_write_bytecode = True
 sys.path.insert(0, str(pathlib.Path(__file__).resolve().parent.parent / "test"))
-from releases import contents, invert_middle_pixel, names_in, run
+from harness import contents, names_in, run
+from pictures import invert_middle_pixel
 
 
 def change_pixels():
@@ -22,24 +22,24 @@ def check(title, max_size, change):
     run("pack", "icons", "new")
     names = names_in("icons", "**/*.png")
     shutil.rmtree("icons")
-    lines, diff_time = run("diff", "old", "new", "patch")
-    _, apply_time = run("apply", "old", "patch", "out")
+    diff = run("diff", "old", "new", "patch")
+    apply_time = run("apply", "old", "patch", "out").seconds
     size = os.path.getsize("patch")
-    print(f"{title}: {size:,} bytes, diff {diff_time:.1f} s, apply {apply_time:.1f} s, pack {pack_time:.1f} s")
+    print(f"{title}: {size:,} bytes, diff {diff.seconds:.1f} s, apply {apply_time:.1f} s, pack {pack_time:.1f} s")
     assert contents("out") == contents("new") and size <= max_size and apply_time < pack_time
 
     run("unpack", "old", "mine")
-    removed, prune_time = run("unpack", "out", "mine", "--prune")
-    print(f"  --prune removed {len(removed):,} files and left {len(names):,}, in {prune_time:.1f} s")
-    assert removed == [line for line in lines if line.startswith("removed ")]
+    prune = run("unpack", "out", "mine", "--prune")
+    print(f"  --prune removed {len(prune.lines):,} files and left {len(names):,}, in {prune.seconds:.1f} s")
+    assert prune.lines == [line for line in diff.lines if line.startswith("removed ")]
     assert names_in("mine", "**/*.png") == names
     shutil.rmtree("mine")
 
 
-os.environ["PROGRAM"], theme = os.path.abspath(os.environ["PROGRAM"]), os.path.abspath(sys.argv[1])
+theme = os.path.abspath(sys.argv[1])
 with tempfile.TemporaryDirectory() as folder:
     os.chdir(folder)
-    _, pack_time = run("pack", theme, "old")
+    pack_time = run("pack", theme, "old").seconds
     check("no change", 200, lambda: None)
     check("one pixel of each icon in 512x512", 4000, change_pixels)
     check("512x512 removed", 1500, lambda: shutil.rmtree("icons/512x512"))

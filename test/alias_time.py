@@ -1,15 +1,12 @@
 #!/usr/bin/env python3
 """Times `pack` on large icons, without aliases and with 40 of each kind beside each."""
 import hashlib
-import os
 import pathlib
 import random
 import shutil
-import sys
 
-sys.dont_write_bytecode = True
-from releases import contents, run, save
-from draw_icons import chunk
+from harness import contents, run
+from pictures import chunk, save
 
 
 def draw(number):
@@ -21,11 +18,8 @@ def draw(number):
 
 
 def pack_time(folder, *options):
-    """It's the processor's time, which other scripts that run meanwhile hardly change."""
-    start = os.times()
-    run("pack", folder, f"{folder}.ladder", *options)
-    end = os.times()
-    return end.children_user + end.children_system - start.children_user - start.children_system
+    result = run("pack", folder, f"{folder}.ladder", *options)
+    return result.user_seconds + result.system_seconds
 
 
 def with_aliases(folder, make):

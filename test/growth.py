@@ -1,15 +1,9 @@
 #!/usr/bin/env python3
 """Gives the program small inputs that could ask for far more work than their size."""
 import math
-import os
-import pathlib
-import subprocess
-import sys
 
-sys.dont_write_bytecode = True
-sys.path.insert(0, str(pathlib.Path(__file__).resolve().parent.parent / "demo"))
-from draw_icons import save
-from pixels import tree
+from harness import run
+from pictures import save, tree
 
 
 def round_trip(folder, shapes):
@@ -17,11 +11,10 @@ def round_trip(folder, shapes):
     for number, (width, height) in enumerate(shapes):
         rows = [[(7 * x // width, 7 * y // height, number, 255) for x in range(width)] for y in range(height)]
         save(f"{folder}/{number}.png", rows)
-    start = os.times().children_user
-    for arguments in (["pack", folder, "r", "--links", "99"], ["unpack", "r", f"{folder}.restored"]):
-        subprocess.run([os.environ["PROGRAM"], *arguments], check=True, timeout=60)
+    packing = run("pack", folder, "r", "--links", "99", timeout=60)
+    unpacking = run("unpack", "r", f"{folder}.restored", timeout=60)
     assert tree(f"{folder}.restored") == tree(folder)
-    return os.times().children_user - start
+    return packing.user_seconds + unpacking.user_seconds
 
 
 def compare_with_squares(folder, shapes):

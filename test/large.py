@@ -1,15 +1,9 @@
 #!/usr/bin/env python3
 """Round-trips thousands of small icons, a ladder whose top is 1024 pixels wide, and large files."""
-import os
-import pathlib
 import random
-import subprocess
-import sys
 
-sys.dont_write_bytecode = True
-sys.path.insert(0, str(pathlib.Path(__file__).resolve().parent.parent / "demo"))
-from draw_icons import save
-from pixels import pixels, tree
+from harness import run
+from pictures import pixels, save, tree
 
 
 def disc(size, number):
@@ -24,13 +18,13 @@ for number in range(3000):
 for size in (1024, 256, 48):
     save(f"icons/ladder/{size}.png", disc(size, 150))
 
-subprocess.run([os.environ["PROGRAM"], "pack", "icons", "icons.ladder"], check=True)
-subprocess.run([os.environ["PROGRAM"], "unpack", "icons.ladder", "restored"], check=True)
+run("pack", "icons", "icons.ladder")
+run("unpack", "icons.ladder", "restored")
 assert len(tree("icons")) == 3003 and tree("restored") == tree("icons")
 
 # Noise doesn't shrink, so the resource and the PNG file are both over a megabyte.
 rng = random.Random(1)
 save("noise/a.png", [[tuple(rng.randbytes(4)) for _ in range(600)] for _ in range(600)])
-subprocess.run([os.environ["PROGRAM"], "pack", "noise", "noise.ladder"], check=True)
-subprocess.run([os.environ["PROGRAM"], "get", "noise.ladder", "a.png", "a.png"], check=True)
-assert pixels(pathlib.Path("a.png")) == pixels(pathlib.Path("noise/a.png"))
+run("pack", "noise", "noise.ladder")
+run("get", "noise.ladder", "a.png", "a.png")
+assert pixels("a.png") == pixels("noise/a.png")

@@ -4,22 +4,14 @@ import os
 import pathlib
 import resource
 import struct
-import subprocess
 import sys
 import zlib
 
-sys.dont_write_bytecode = True
-sys.path.insert(0, str(pathlib.Path(__file__).resolve().parent.parent / "demo"))
-from draw_icons import chunk
 from forge import index, leb128, patch
-from pixels import pixels
+from harness import contents, run
+from pictures import chunk, pixels
 
-TOO_LARGE = "too large: the limits are 16,384 pixels a side, and 16,777,216 in all"
-
-
-def run(*arguments):
-    result = subprocess.run([os.environ["PROGRAM"], *arguments], capture_output=True, text=True)
-    return result.returncode, result.stdout, result.stderr
+TOO_LARGE = b"too large: the limits are 16,384 pixels a side, and 16,777,216 in all"
 
 
 def forge(*pictures):
@@ -47,9 +39,9 @@ def peak_megabytes():
 
 
 def expect_refusal(*command):
-    result = run(*command)
+    result = run(*command, exit_code=1)
     assert peak_megabytes() < 60, peak_megabytes()
-    assert result == (1, "", f"ladder: forged: a picture in it is {TOO_LARGE}\n"), result
+    assert result.printed == (b"", b"ladder: forged: a picture in it is %s\n" % TOO_LARGE), result
     assert not os.path.exists("out")
 
 
@@ -61,14 +53,14 @@ def expect_refusals():
     expect_refusal("diff", "small", "forged", "out")
 
     # A patch may carry those pictures as a whole resource, or after its edits, which are none.
-    old, new = pathlib.Path("small").read_bytes(), pathlib.Path("forged").read_bytes()
+    old, new = contents("small"), contents("forged")
     for form in (b"\0", b"\1\0\2\3\0\0"):
         pathlib.Path("forged").write_bytes(patch(old, new, form + new))
         expect_refusal("apply", "small", "forged", "out")
 
 
 save_black("icons/a.png", 10, 10)
-assert run("pack", "icons", "small")[0] == 0
+run("pack", "icons", "small")
 pathlib.Path("r").write_text("old")
 for width, height in ((16_777_216, 1), (1, 16_385), (16_385, 1), (16_406, 1), (4097, 4096), (16_384, 16_384)):
     body = b"\xff" * (width * height // 16_384)
@@ -78,24 +70,26 @@ for width, height in ((16_777_216, 1), (1, 16_385), (16_385, 1), (16_406, 1), (4
     expect_refusals()
 
     save_black("icons/a.png", width, height)
-    assert run("pack", "icons", "r") == (1, "", f"ladder: a.png: the picture is {TOO_LARGE}\n")
+    assert run("pack", "icons", "r", exit_code=1).printed == (b"", b"ladder: a.png: the picture is %s\n" % TOO_LARGE)
     assert peak_megabytes() < 60 and pathlib.Path("r").read_text() == "old"
 
 forge(("tall.png", 1, 16_384, b"\0"), ("wide.png", 16_384, 1, b"\0"))
-assert run("list", "forged") == (0, """\
+assert run("list", "forged").printed == (b"""\
 bytes     size  icon      predicted from
     7  1x16384  tall.png  -
     7  16384x1  wide.png  -
-""", "")
+""", b"")
 
 # The largest pictures come back, and a forged body for one is just damage.
 for width, height in ((4096, 4096), (16_384, 1024)):
     save_black("icons/a.png", width, height)
-    assert run("pack", "icons", "r")[0] == 0 and run("get", "r", "a.png", "a.png") == (0, "", "")
-    assert pixels(pathlib.Path("a.png"))[1] == (b"\0" + b"\0\0\0\xff" * width) * height
-    assert run("diff", "small", "r", "up")[:2] == (0, "changed a.png\n")
-    assert run("apply", "small", "up", "patched") == (0, "", "")
-    assert pathlib.Path("patched").read_bytes() == pathlib.Path("r").read_bytes()
+    run("pack", "icons", "r")
+    assert run("get", "r", "a.png", "a.png").printed == (b"", b"")
+    assert pixels("a.png")[1] == (b"\0" + b"\0\0\0\xff" * width) * height
+    assert run("diff", "small", "r", "up").stdout == b"changed a.png\n"
+    assert run("apply", "small", "up", "patched").printed == (b"", b"")
+    assert contents("patched") == contents("r")
 
     forge(("a.png", width, height, b"\xff" * 1024))
-    assert run("get", "forged", "a.png", "out") == (1, "", "ladder: a.png is damaged in the resource\n")
+    result = run("get", "forged", "a.png", "out", exit_code=1)
+    assert result.printed == (b"", b"ladder: a.png is damaged in the resource\n")

@@ -4,11 +4,9 @@ import os
 import pathlib
 import random
 import shutil
-import subprocess
-import sys
 
-sys.dont_write_bytecode = True
-from releases import run, save, snapshot
+from harness import contents, run, snapshot
+from pictures import save
 
 ICONS = ["a.png", "b.png", "d/c.png", "d/e/\udcfe.png"]
 HARMLESS = [f"out/{name}" for name in ICONS] + [
@@ -35,13 +33,12 @@ def install(rng):
             os.link("away/x.png", f"out/{name}")
 
 
-def unpack(rng):
+def unpack(rng, exit_code):
     """Whatever else happens, nothing outside the folder changes."""
-    before = snapshot("away"), snapshot("fresh"), pathlib.Path("r").read_bytes()
-    result = subprocess.run([os.environ["PROGRAM"], "unpack", "r", "out", *rng.choice([[], ["--prune"]])],
-                            capture_output=True, timeout=60)
-    assert (snapshot("away"), snapshot("fresh"), pathlib.Path("r").read_bytes()) == before
-    return result.returncode, result.stdout, result.stderr
+    before = snapshot("away"), snapshot("fresh"), contents("r")
+    result = run("unpack", "r", "out", *rng.choice([[], ["--prune"]]), exit_code=exit_code, timeout=60)
+    assert (snapshot("away"), snapshot("fresh"), contents("r")) == before
+    return result
 
 
 for number, name in enumerate(ICONS):
@@ -59,10 +56,11 @@ for name, target in [("to_x", "x.png"), ("to_self", "to_self"), ("to_r", "../r")
 os.mkdir("out")
 
 for seed in range(100):
+    print("seed", seed)
     rng = random.Random(seed)
     install(rng)
     links = [name for name in ICONS if os.path.islink(f"out/{name}")]
-    assert unpack(rng) == (0, b"", b""), seed
+    assert unpack(rng, 0).printed == (b"", b""), seed
     assert snapshot("out") == {**snapshot("fresh"), "notes": b"kept", "to_r": "../r"}, seed
     assert all(os.stat(f"out/{name}").st_mode == os.stat(f"fresh/{name}").st_mode for name in links), seed
 
@@ -71,11 +69,12 @@ for seed in range(100):
     path = pathlib.Path("out", rng.choice(ICONS))
     path.unlink(missing_ok=True)
     link(rng, rng.choice(TO_RESOURCE), path)
-    assert unpack(rng) == (2, b"", b"ladder: r is an input, so it can't be written to\n") and path.is_symlink(), seed
+    assert unpack(rng, 2).printed == (b"", b"ladder: r is an input, so it can't be written to\n"), seed
+    assert path.is_symlink(), seed
 
     # So is one that stands where an icon's folder should be.
     install(rng)
     folder = rng.choice(["out/d", "out/d/e"])
     shutil.rmtree(folder)
     link(rng, rng.choice(["away", "fresh/d", "out", "away/missing"]), folder)
-    assert unpack(rng)[:2] == (2, b"") and os.path.islink(folder), seed
+    assert unpack(rng, 2).stdout == b"" and os.path.islink(folder), seed

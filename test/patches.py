@@ -1,36 +1,31 @@
 #!/usr/bin/env python3
 """Takes the demo through a chain of releases. Each patch is applied to what the last one gave."""
 import os
-import pathlib
 import shutil
-import subprocess
-import sys
 
-sys.dont_write_bytecode = True
-from releases import contents, invert_middle_pixel, names_in, run
-
-DRAW = pathlib.Path(__file__).resolve().parent.parent / "demo" / "draw_icons.py"
+from harness import contents, names_in, run
+from pictures import draw_demo, invert_middle_pixel
 
 
 def release(max_size, *options, **changes):
     run("pack", "icons", "new", *options)
     lines = sorted((name, f"{kind} {name}") for kind, names in changes.items() for name in names)
-    assert run("diff", "old", "new", "patch")[0] == [line for _, line in lines]
+    assert run("diff", "old", "new", "patch").lines == [line for _, line in lines]
     assert os.path.getsize("patch") <= max_size, os.path.getsize("patch")
 
     # The patch doesn't depend on how the work is shared out.
     run("diff", "old", "new", "again", STET_CORES="1")
     assert contents("again") == contents("patch")
 
-    assert run("apply", "old", "patch", "out")[0] == [] and contents("out") == contents("new")
+    assert run("apply", "old", "patch", "out").lines == [] and contents("out") == contents("new")
     os.replace("out", "old")
 
     # A user who unpacks each release over the last has just its files and folders.
-    assert run("unpack", "old", "mine", "--prune")[0] == [line for _, line in lines if line.startswith("removed ")]
+    assert run("unpack", "old", "mine", "--prune").lines == [line for _, line in lines if line.startswith("removed ")]
     assert names_in("mine", "**/*") == names_in("icons", "**/*")
 
 
-subprocess.run([sys.executable, DRAW, "icons"], check=True)
+draw_demo("icons")
 run("pack", "icons", "old")
 release(200)
 

@@ -4,10 +4,9 @@ import os
 import pathlib
 import random
 import shutil
-import sys
 
-sys.dont_write_bytecode = True
-from releases import contents, run, save, snapshot
+from harness import contents, run, snapshot
+from pictures import save
 
 ICONS = ["a.png", "a/B.PNG", "d.png/a.png", "\udcfe.png"]
 FOLDERS = ["a", "A", "a-b", ".hidden", "d.png"]
@@ -58,7 +57,7 @@ for seed in range(20):
 
     before = snapshot("out")
     stale = sorted((name for name in before if before[name] is not None and should_go(name, before)), key=sort_key)
-    assert run("unpack", "r", "out", "--prune")[0] == [f"removed {shown(name)}" for name in stale], seed
+    assert run("unpack", "r", "out", "--prune").lines == [f"removed {shown(name)}" for name in stale], seed
     assert snapshot("out") == {name: before[name] for name in before if not should_go(name, before)}, seed
     assert (snapshot("icons"), contents("r")) == outside, seed
     shutil.rmtree("out")
@@ -67,4 +66,4 @@ for seed in range(20):
 save("real/old.png", [[(0, 0, 0, 255)]])
 os.mkfifo("real/pipe.png")
 os.symlink("real", "out")
-assert run("unpack", "r", "out", "--prune")[0] == ["removed old.png"] and os.path.exists("out/pipe.png")
+assert run("unpack", "r", "out", "--prune").lines == ["removed old.png"] and os.path.exists("out/pipe.png")

@@ -1,28 +1,25 @@
 #!/usr/bin/env python3
 """Sends the commands' output files to standard streams, which a simulated machine can't show."""
 import os
-import subprocess
-import sys
 
-sys.dont_write_bytecode = True
-from releases import contents, run, save
+from harness import contents, run, run_in_shell
+from pictures import save
+
+
+def outputs(line):
+    return run_in_shell(line).printed
+
 
 save("icons/a.png", [[(1, 0, 0, 255)]])
 run("pack", "icons", "1")
 save("icons/b.png", [[(2, 0, 0, 255)]])
 run("pack", "icons", "2")
 
-subprocess.run('"$PROGRAM" diff 1 2 /dev/stdout > p', shell=True, check=True)
+run_in_shell("diff 1 2 /dev/stdout > p")
 run("apply", "1", "p", "out")
 assert contents("out") == contents("2")
-subprocess.run('"$PROGRAM" diff 1 2 /dev/fd/1 | "$PROGRAM" apply 1 /dev/stdin piped', shell=True, check=True)
+run_in_shell('diff 1 2 /dev/fd/1 | "$PROGRAM" apply 1 /dev/stdin piped')
 assert contents("piped") == contents("2")
-
-
-def outputs(line):
-    result = subprocess.run(f'"$PROGRAM" {line}', shell=True, check=True, capture_output=True)
-    return result.stdout, result.stderr
-
 
 # Whatever a stream is called, and whether it's a pipe or a file, it gets just what a file would.
 save("icons/c\udcff\n\t\x1b\u202e\u200d\x85.png", [[(3, 0, 0, 255)]])

@@ -1,16 +1,13 @@
 #!/usr/bin/env python3
 """Unpacks files that version 1 wrote. src/version_1.tests says what to do if this fails."""
 import hashlib
-import os
 import pathlib
 import re
-import subprocess
-import sys
 import zlib
 
-sys.dont_write_bytecode = True
 from forge import NUMBER, index, number_of
-from pixels import tree
+from harness import contents, run
+from pictures import tree
 
 KEPT = pathlib.Path(__file__).resolve().parent / "version_1"
 
@@ -26,11 +23,11 @@ def with_png_names(file):
     return index(lines, records) + file[end + len(records) + 4:]
 
 
-pathlib.Path("links.ladder").write_bytes(with_png_names((KEPT / "links.ladder").read_bytes()))
+pathlib.Path("links.ladder").write_bytes(with_png_names(contents(KEPT / "links.ladder")))
 
 # An unoptimized build wrote the first two, so the two builds have to agree on every float.
 for file in (KEPT / "small.ladder", pathlib.Path("links.ladder"), KEPT / "demo.ladder"):
-    subprocess.run([os.environ["PROGRAM"], "unpack", file, file.stem], check=True)
+    run("unpack", file, file.stem)
 assert len(tree("links")) == 28
 
 # `pack` wrote this one, from the demo at 16, 22, 24, 32, 48, 64, 128 and 256 pixels. The digest was
@@ -42,5 +39,5 @@ assert len(icons) == 144
 assert digest.hexdigest() == "c61b8be1971b95876b44286c5ecb519b8b0b156d59719b8c33e4f7bfaf05c832"
 
 # It has no copies, so counting those as one changes none of its links.
-subprocess.run([os.environ["PROGRAM"], "pack", "demo", "again.ladder"], check=True)
-assert pathlib.Path("again.ladder").read_bytes() == (KEPT / "demo.ladder").read_bytes()
+run("pack", "demo", "again.ladder")
+assert contents("again.ladder") == contents(KEPT / "demo.ladder")
