@@ -13,6 +13,8 @@
 //
 // The catalog doesn't depend on the tree. So the file's size is a constant plus the pictures'
 // costs.
+part name_checks
+
 import crc
 import cursor
 import gzip
@@ -27,9 +29,6 @@ const magic = "ICLD"
 
 // Any change to how a body is modeled needs a new version.
 const version = 1
-
-// Linux opens no path of more bytes than this.
-pub const max_name_size = 4096
 
 pub table Invalid | message: Text {
   not_a_resource  | "it isn't an icon resource"
@@ -150,18 +149,16 @@ fn opening(lines: [(Text, Shape)]) -> List<u8> {
   file
 }
 
-// Checks all but the bodies, which are checked as they're decoded.
+// Checks all that's needed to list the icons or to decode them. Two faults can remain: a damaged
+// body, which shows as it's decoded, and a name that's another's folder (see `check_folders`).
 pub fn read(file: [u8]) -> Resource fails Invalid {
   claim never panics
 
   check_kind(file)
   entries = read_entries(file) catch cursor.Error(_) { fail Invalid.wrong_size }
-  if not entries.all(entry => is_possible_name(entry.name)) { fail Invalid.impossible_name }
+  check_names_are_possible(entries)
   for at, entry in entries {
-    if not is_png_name(entry.name) { fail Invalid.not_png_name }
-    if entry.name.size > max_name_size { fail Invalid.bad_index }
-    if not is_safe_name(entry.name) { fail Invalid.unsafe_name }
-    if at > 0 and entries[at - 1].name >= entry.name { fail Invalid.bad_index }
+    check_name(entries, at)
     if entry.body.size < codec.min_body_size(entry.shape) { fail Invalid.bad_index }
   }
 
@@ -218,26 +215,4 @@ fn read_catalog(deflated: [u8], file_size: Size) -> List<(Text, Shape)> {
   }
 
   lines
-}
-
-// No disk can hold both a.png and a.png/b.png, so `unpack` would fail as it wrote them.
-pub fn Resource.check_folders(self) fails Invalid {
-  for entry in @entries {
-    folder = entry.name + "/"
-    next = @entries.get(@entries.partition_point(other => other.name < folder)) else continue
-    if next.name.starts_with(folder) { fail Invalid.name_is_folder }
-  }
-}
-
-pub fn is_png_name(name: Str) -> Bool { name.lower_ascii().ends_with(".png") }
-
-// Private-use characters stand for a name's bytes that aren't UTF-8, so those that stand for valid
-// UTF-8 are no file's. `encode_file_name` isn't enough, since it lets U+FFFD be spelled in two
-// ways.
-fn is_possible_name(name: Str) -> Bool {
-  system.decode_file_name(system.raw_name_bytes(name)) == name
-}
-
-fn is_safe_name(name: Str) -> Bool {
-  name.split('/').all(part => part != "" and part != "." and part != "..")
 }
