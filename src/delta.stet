@@ -14,6 +14,7 @@ import ./patch { Invalid }
 import ./picture { Icon, Picture }
 import ./release { Release }
 import ./resource { Entry }
+import ./decoding
 
 const look_alike_count = 8
 
@@ -107,7 +108,7 @@ pub fn Delta.rebuild(self, old_file: [u8]) -> List<u8> {
   claim if succeeds { release.unpacks(result) }
 
   base = resource.read(old_file)
-  pool = decode_pool(ladder.unpack(base), @carried)
+  pool = decode_pool(decoding.unpack(base), @carried)
   wanted = @edits.apply_to(base) else fail Invalid.damaged
   for slot in wanted.slots {
     if slot.picture >= pool.size { fail Invalid.damaged }
@@ -170,9 +171,9 @@ fn decode_carried(entry: Entry, old_icons: [Icon], pictures: [Picture?]) -> Pict
   proved require is_ready(entry, old_icons.size, pictures)
   claim never panics
 
-  parent = entry.parent else return ladder.decode(entry, none)
-  if parent < old_icons.size { return ladder.decode(entry, old_icons[parent].picture) }
-  ladder.decode(
+  parent = entry.parent else return decoding.decode(entry, none)
+  if parent < old_icons.size { return decoding.decode(entry, old_icons[parent].picture) }
+  decoding.decode(
     entry,
     pictures[parent - old_icons.size] else panic("a parent is in an earlier generation"),
   )
@@ -194,7 +195,7 @@ fn entry_at(wanted: Layout, pool: [Icon], at: Int) -> Entry {
     name: wanted.names[at],
     shape: picture.shape(),
     parent: slot.parent,
-    checksum: ladder.checksum(picture),
+    checksum: picture.checksum(),
     body: ladder.encode(
       pool,
       slot.picture,

@@ -1,19 +1,19 @@
+import ./decoding
 import ./scale
-import ./samples { Alias, Sketch, icon, named }
+import ./samples { Alias, Sketch, family, icon, named }
 
 type Sketches = List<Sketch> where it.size <= 5
 type Aliases = List<Alias> where it.size <= 8
 
-fn family() -> List<Icon> {
-  named([icon(12), icon(12, :dark), icon(24), icon(24, :dark), icon(12, :light, 3)])
-}
-
 test "every icon comes back, with the others or by itself" (sketches: Sketches, link_count: u8) {
   icons = named(sketches.map(sketch => sketch.picture()))
   packed = resource.read(pack(icons, link_count % 5).file)
-  expect unpack(packed) == icons
-  for wanted in icons { expect extract(packed, wanted.name) == wanted.picture }
-  expect extract(packed, "other.png") is none
+  expect decoding.unpack(packed) == icons
+  for wanted in icons {
+    expect decoding.extract(packed, wanted.name) == wanted.picture
+  }
+
+  expect decoding.extract(packed, "other.png") is none
 }
 
 test "no icon takes more of the file than it does alone" {
@@ -61,7 +61,7 @@ test "with aliases, every name comes back, and no links or all of them mean what
   link_count: u8,
 ) {
   icons = named(aliases.map(alias => alias.picture()))
-  expect unpack(resource.read(pack(icons, link_count % 5).file)) == icons
+  expect decoding.unpack(resource.read(pack(icons, link_count % 5).file)) == icons
   expect resource.read(pack(icons, 0).file).entries.all(entry => entry.parent is none)
   expect pack(icons, icons.size).file.size == size_from_every_pair(icons)
 }
@@ -72,40 +72,6 @@ test "an alias is stored from another picture where that's cheaper than from its
   enlarged = Picture { plane: scale.resized(icon(1).plane, 2, 2) }
   icons = named(List.filled(127, icon(1)) + [enlarged, enlarged])
   expect resource.read(pack(icons, icons.size).file).entries[128].parent == 0
-}
-
-fn failure_of<T>(work: fn() -> T fails Damaged) -> Damaged? {
-  _ = work() catch damaged { return damaged }
-  none
-}
-
-test "damage to an icon reaches just that icon and its descendants" {
-  icons = family()
-  entries = resource.read(pack(icons, 4).file).entries
-  for broken in 0..entries.size {
-    var changed = copy entries
-    changed[broken].body = [0x55; 9]
-    packed = resource.read(resource.write(changed))
-    damaged = Damaged { name: icons[broken].name }
-    expect failure_of(() => unpack(packed)) == damaged
-    for at, wanted in icons {
-      var ancestor = at
-      while ancestor != broken and entries[ancestor].parent is some(parent) { ancestor = parent }
-      if ancestor == broken {
-        expect failure_of(() => extract(packed, wanted.name)) == damaged
-      } else {
-        expect extract(packed, wanted.name) == wanted.picture
-      }
-    }
-  }
-}
-
-test "a changed byte never gives a wrong picture" (position: u16, flip: u8) {
-  icons = named([icon(5), icon(5, :dark)])
-  var file = pack(icons, 1).file
-  file[position % file.size] ^= flip
-  unpacked = unpack(resource.read(file)) catch _ { return }
-  expect unpacked == icons
 }
 
 test "pack's last check notices one wrong bit, or a missing icon" {

@@ -15,6 +15,7 @@ import ./release { Release }
 import ./repeats
 import ./resource { Resource }
 import ./stale
+import ./decoding
 
 // Packs all the sizes and themes of a set of icons into one small file, and loses nothing.
 type Command =
@@ -53,7 +54,7 @@ fn main() -> u8 {
   run(command) catch failure {
     return match failure {
       BadInput(bad) => report(1, bad.message)
-      ladder.Damaged(icon) => report(1, icon.message())
+      decoding.Damaged(icon) => report(1, icon.message())
       WouldOverwrite(input) => report(2, "{input.name} is an input, so it can't be written to")
       WouldRemove(input) => report(2, "{input.name} is an input, so it can't be removed")
       io.Error(e) => report(2, e.unquoted())
@@ -95,7 +96,7 @@ fn pack(folder: cli.File, out: cli.File, link_count: Size) {
   // What's saved unpacks to the pictures in the files that were read, under those files' names.
   claim before save(_, contents) {
     any read_png_files returned files {
-      resource.read(contents) returns made and ladder.stands_for(made, icons_in(files))
+      resource.read(contents) returns made and decoding.stands_for(made, icons_in(files))
     }
   }
 
@@ -175,8 +176,8 @@ fn icons_in(files: [(Text, List<u8>)]) -> List<Icon> {
 // Returns the icons that it wrote.
 fn unpack(file: cli.File, folder: cli.File) -> List<Icon> {
   // Nothing is written until every icon has been decoded and checked.
-  claim before io.Folder.open_or_create(_) { ladder.unpack returned _ }
-  claim before ladder.unpack(packed) { last open(file) returned opened and packed == opened }
+  claim before io.Folder.open_or_create(_) { decoding.unpack returned _ }
+  claim before decoding.unpack(packed) { last open(file) returned opened and packed == opened }
 
   // Every write goes through the folder that was named, and a Folder's calls can't leave it.
   claim before io.Folder.open_or_create(path) { path == folder.path() }
@@ -195,7 +196,7 @@ fn unpack(file: cli.File, folder: cli.File) -> List<Icon> {
 
   // Each icon in turn is saved under its own name, and none is left out.
   claim before save_icon(_, name, saved, _) {
-    any ladder.unpack returned all {
+    any decoding.unpack returned all {
       all.get(save_icon.calls.size) is some(next)
         and name == next.name
         and saved == png.encode(next.picture)
@@ -203,7 +204,7 @@ fn unpack(file: cli.File, folder: cli.File) -> List<Icon> {
   }
 
   claim if succeeds {
-    any ladder.unpack returned all { save_icon.calls.size == all.size and result == all }
+    any decoding.unpack returned all { save_icon.calls.size == all.size and result == all }
   }
 
   // The folder is synced after the last of them.
@@ -216,7 +217,7 @@ fn unpack(file: cli.File, folder: cli.File) -> List<Icon> {
   claim before save_icon(_, _, _, _) { check_kept_apart never called }
   claim if succeeds { check_kept_apart(_, result) returned _ }
 
-  icons = ladder.unpack(open(file))
+  icons = decoding.unpack(open(file))
   contents = parallel.map(icons, icon => png.encode(icon.picture))
   input = io.stat(file.path())
   target = io.Folder.open_or_create(folder.path())
@@ -417,18 +418,18 @@ fn get(file: cli.File, name: Str, out: cli.File) {
     to == out
       and io.is_same_file(file.path(), out.path()) returned false
       and last open(file) returned packed
-      and last ladder.extract(packed, name) returned some(found)
+      and last decoding.extract(packed, name) returned some(found)
       and contents == png.encode(found)
   }
 
   claim if succeeds { save returned _ }
 
   // It decodes nothing but the icon and its ancestors.
-  claim never uses codec.decode except [ladder.extract]
-  claim before ladder.extract(_, wanted) { wanted == name }
+  claim never uses codec.decode except [decoding.extract]
+  claim before decoding.extract(_, wanted) { wanted == name }
 
   protect(file, out)
-  picture = ladder.extract(open(file), name)
+  picture = decoding.extract(open(file), name)
     else fail BadInput { message: "{file.text()} has no icon named {name}" }
 
   save(out, png.encode(picture))
@@ -557,7 +558,7 @@ fn open_release(file: cli.File) -> Release {
   Release.of(contents) catch failure {
     fail match failure {
       resource.Invalid(e) => refusal_of(file, e.message)
-      ladder.Damaged(icon) => refusal_of(file, icon.message())
+      decoding.Damaged(icon) => refusal_of(file, icon.message())
     }
   }
 }

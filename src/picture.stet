@@ -1,4 +1,5 @@
 // Pictures in memory.
+import crc
 
 // Red, green, blue and alpha, from the lowest byte up. The colors aren't multiplied by alpha.
 pub type Pixel = u32
@@ -48,6 +49,22 @@ pub spec fn is_within_limits(width: Int, height: Int) -> Bool {
 
 pub fn Picture.shape(self) -> Shape {
   Shape { width: @plane.width, height: @plane.height, is_deep: @low_bytes is not none }
+}
+
+// The CRC-32 of the pixels, and then of any low bytes. It leaves out the dimensions.
+pub fn Picture.checksum(self) -> u32 {
+  of_plane = add_pixels(0, @plane.pixels)
+  if @low_bytes is some(low) { add_pixels(of_plane, low) } else { of_plane }
+}
+
+fn add_pixels(start: u32, pixels: [u32]) -> u32 {
+  var sum = start, bytes = [u8(0); 4096]
+  for run in pixels.chunks(1024) {
+    for i, pixel in run { bytes.store_le32(4 * i, pixel) }
+    sum = crc.crc32(sum, bytes[..4 * run.size])
+  }
+
+  sum
 }
 
 pub fn rgba(r: u8, g: u8, b: u8, a: u8) -> Pixel {

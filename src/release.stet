@@ -6,6 +6,7 @@ import ./ladder
 import ./patch { Contents, Invalid, Patch }
 import ./picture { Icon }
 import ./resource { Resource }
+import ./decoding
 
 // A resource that unpacks, with its bytes and its icons.
 pub type Release {
@@ -17,17 +18,17 @@ pub type Release {
 
 // The index is accepted, names and all, and every icon decodes.
 pub spec fn unpacks(file: [u8]) -> Bool {
-  resource.read(file) returns packed and ladder.is_undamaged(packed)
+  resource.read(file) returns packed and decoding.is_undamaged(packed)
 }
 
 pub fn Release.of(take file: List<u8>) -> Release {
   claim if succeeds { result.file == old file and unpacks(result.file) }
   claim if succeeds {
-    result.packed == resource.read(result.file) and result.icons == ladder.unpack(result.packed)
+    result.packed == resource.read(result.file) and result.icons == decoding.unpack(result.packed)
   }
 
   packed = resource.read(file)
-  icons = ladder.unpack(packed)
+  icons = decoding.unpack(packed)
   packed.check_folders()
   Release { file, packed, icons }
 }

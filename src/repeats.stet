@@ -1,6 +1,5 @@
 // Finds what's repeated, so that the work for a picture isn't done again for each of its names.
 import parallel
-import ./ladder
 import ./picture { Icon, Picture }
 
 // Equal keys are in one group. `firsts` has each group's first position, in order, and `group_of`
@@ -36,7 +35,7 @@ pub fn originals(icons: [Icon]) -> List<Size> {
 
   // A map of pictures would read them all on one core, so it only gets those that a checksum can't
   // tell from an earlier one.
-  by_checksum = group(parallel.map(icons, icon => ladder.checksum(icon.picture)))
+  by_checksum = group(parallel.map(icons, icon => icon.picture.checksum()))
   guesses = by_checksum.group_of.map(own => by_checksum.firsts[own])
   are_right = parallel.filled_by(icons.size, at => icons[guesses[at]].picture == icons[at].picture)
   var others = Map<Picture, Size>(), firsts = List<Size>()

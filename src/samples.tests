@@ -102,6 +102,11 @@ pub fn named(pictures: [Picture]) -> List<Icon> {
   List.filled_by(pictures.size, at => Icon { name: "{at.zero_pad(4)}.png", picture: pictures[at] })
 }
 
+// Icons that are worth predicting from each other.
+pub fn family() -> List<Icon> {
+  named([icon(12), icon(12, :dark), icon(24), icon(24, :dark), icon(12, :light, 3)])
+}
+
 // The entry of a transparent picture, which needs no body, alone or from another such picture.
 pub fn blank(name: Str, parent: Size? = none, width: Side = 10, height: Side = 10) -> Entry {
   shape = Shape { width, height, is_deep: false }

@@ -2,16 +2,16 @@
 // The files here stand for theirs, so never write them again to make a test pass. Undo the change,
 // or else raise the version in resource.stet.
 import random
-import ./ladder
 import ./picture { Icon, Picture, Plane, Side, rgba }
 import ./resource
 import ./samples { icon, named, noise }
+import ./decoding
 
 const small: [u8] = embed "../test/version_1/small.ladder"
 const links: [u8] = embed "../test/version_1/links.ladder"
 
 test "a file that version 1 wrote still decodes" {
-  expect ladder.unpack(resource.read(small))
+  expect decoding.unpack(resource.read(small))
     == named([icon(8), icon(8, :disabled), icon(16), deep(icon(4), icon(4, :dark))])
 }
 
@@ -25,7 +25,7 @@ test "each kind of link that version 1 wrote still decodes" {
   icons = named(kept_links().map(kept => kept.icon.picture))
   renamed =
     List.filled_by(entries.size, at => resource.Entry { ..entries[at], name: icons[at].name })
-  expect ladder.unpack(resource.read(resource.write(renamed))) == icons
+  expect decoding.unpack(resource.read(resource.write(renamed))) == icons
 }
 
 data Kept { icon: Icon, parent: Text? }

@@ -1,6 +1,8 @@
 // Lemmas for the claims in ladder.stet.
 part of ladder
 
+import ../decoding
+
 spec fn are_measured(
   trials: [List<Trial>],
   icons: [Icon],
@@ -90,27 +92,6 @@ proof fn no_plan_costs_under(
   }
 }
 
-// Every picture that has fewer ancestors than `depth` has been decoded.
-spec fn has_all_above(packed: Resource, pictures: [Picture?], depth: Int) -> Bool {
-  pictures.size == packed.depths.size and every at, own in packed.depths {
-    if own < depth { pictures[at] is not none }
-  }
-}
-
-// Each entry is followed by its parent.
-spec fn is_line(entries: [Entry], line: [Size]) -> Bool {
-  (every at in line { at < entries.size })
-    and every step in 1..line.size { entries[line[step - 1]].parent == line[step] }
-}
-
-proof fn depends_on_line(packed: Resource, line: [Size], step: Int) {
-  require is_line(packed.entries, line), 0 <= step < line.size
-  claim needs_body(packed, line[0], packed.entries[line[step]].body)
-  claim if picture_at(packed, line[step]) is none { picture_at(packed, line[0]) is none }
-
-  if step > 0 { depends_on_line(packed, line[1..], step - 1) }
-}
-
 spec fn pooled(pool: [Icon], numbers: [Size], at: Int) -> Picture? {
   (try pool.get(try numbers.get(at))).picture
 }
@@ -119,14 +100,14 @@ spec fn pooled(pool: [Icon], numbers: [Size], at: Int) -> Picture? {
 spec fn link_holds(packed: Resource, pool: [Icon], numbers: [Size], at: Int) -> Bool {
   entry = packed.entries.get(at) else return false
   own = pooled(pool, numbers, at) else return false
-  parent = entry.parent else return decoding_of(entry, none) == own
-  pooled(pool, numbers, parent) is some(source) and decoding_of(entry, source) == own
+  parent = entry.parent else return decoding.decoding_of(entry, none) == own
+  pooled(pool, numbers, parent) is some(source) and decoding.decoding_of(entry, source) == own
 }
 
 proof fn links_add_up(packed: Resource, pool: [Icon], numbers: [Size], at: Int) {
   require 0 <= at < packed.entries.size
   require every other in 0..packed.entries.size { link_holds(packed, pool, numbers, other) }
-  claim picture_at(packed, at) == pooled(pool, numbers, at)
+  claim decoding.picture_at(packed, at) == pooled(pool, numbers, at)
   decreases packed.depths[at]
 
   if packed.entries[at].parent is some(parent) { links_add_up(packed, pool, numbers, parent) }
