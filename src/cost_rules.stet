@@ -1,7 +1,7 @@
 // The rules about cost in a resource and in a patch. They're stated by what the coder gives for
 // each link, and know nothing of how the links are measured or searched. A patch's reader already
 // has the first `known` icons, so those need no body.
-part of ladder
+part of packing
 
 // Each entry is its icon, coded alone or from one of the parents `to_try`, and no tree of those
 // links would cost less.

@@ -1,4 +1,4 @@
-import ./ladder { pack }
+import ./packing { pack }
 import ./samples { family, icon, named }
 
 fn failure_of<T>(work: fn() -> T fails Damaged) -> Damaged? {
@@ -12,16 +12,16 @@ test "damage to an icon reaches just that icon and its descendants" {
   for broken in 0..entries.size {
     var changed = copy entries
     changed[broken].body = [0x55; 9]
-    packed = resource.read(resource.write(changed))
+    stored = resource.read(resource.write(changed))
     damaged = Damaged { name: icons[broken].name }
-    expect failure_of(() => unpack(packed)) == damaged
+    expect failure_of(() => unpack(stored)) == damaged
     for at, wanted in icons {
       var ancestor = at
       while ancestor != broken and entries[ancestor].parent is some(parent) { ancestor = parent }
       if ancestor == broken {
-        expect failure_of(() => extract(packed, wanted.name)) == damaged
+        expect failure_of(() => extract(stored, wanted.name)) == damaged
       } else {
-        expect extract(packed, wanted.name) == wanted.picture
+        expect extract(stored, wanted.name) == wanted.picture
       }
     }
   }

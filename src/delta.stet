@@ -8,13 +8,13 @@ import parallel
 import ./candidates
 import ./changes { places }
 import ./codec
-import ./ladder
+import ./decoding
 import ./layout { Edits, Layout, Slot }
+import ./packing
 import ./patch { Invalid }
 import ./picture { Icon, Picture }
 import ./release { Release }
 import ./resource { Entry }
-import ./decoding
 
 const look_alike_count = 8
 
@@ -31,13 +31,13 @@ pub fn between(from: Release, to: Release) -> Delta? {
     any tree: List<Entry> {
       tree.size == from.icons.size + found.carried.size
         and tree[from.icons.size..] == found.carried
-        and ladder.are_cheapest(tree, gathered.0, from.icons.size, to_try)
-        and ladder.none_costs_more_than_alone(tree, gathered.0, from.icons.size)
+        and packing.are_cheapest(tree, gathered.0, from.icons.size, to_try)
+        and packing.none_costs_more_than_alone(tree, gathered.0, from.icons.size)
     }
   }
 
   (pool, numbers) = gather(from.icons, to.icons)
-  entries = to.packed.entries
+  entries = to.stored.entries
   wanted = Layout {
     names: entries.map(entry => entry.name),
     slots: List.filled_by(entries.size, at => Slot {
@@ -48,8 +48,8 @@ pub fn between(from: Release, to: Release) -> Delta? {
 
   if write(wanted, pool) != to.file { return none }
   known = from.icons.size
-  (chosen, _) = ladder.choose(pool, known, parents_to_try(pool, from.icons, to.icons, numbers))
-  Delta { edits: wanted.edits_from(from.packed), carried: chosen[known..] }
+  (chosen, _) = packing.choose(pool, known, parents_to_try(pool, from.icons, to.icons, numbers))
+  Delta { edits: wanted.edits_from(from.stored), carried: chosen[known..] }
 }
 
 // Returns a pool of the old icons and then each picture that they lack, once. Also returns each new
@@ -116,9 +116,9 @@ pub fn Delta.rebuild(self, old_file: [u8]) -> List<u8> {
   }
 
   file = write(wanted, pool)
-  packed = resource.read(file)
-  packed.check_folders()
-  if not ladder.decodes_to(packed, pool, wanted.slots.map(slot => slot.picture)) {
+  stored = resource.read(file)
+  stored.check_folders()
+  if not packing.decodes_to(stored, pool, wanted.slots.map(slot => slot.picture)) {
     fail Invalid.damaged
   }
 
@@ -196,7 +196,7 @@ fn entry_at(wanted: Layout, pool: [Icon], at: Int) -> Entry {
     shape: picture.shape(),
     parent: slot.parent,
     checksum: picture.checksum(),
-    body: ladder.encode(
+    body: packing.encode(
       pool,
       slot.picture,
       slot.parent.map(parent => wanted.slots[parent].picture),

@@ -23,7 +23,7 @@ test "no other tree of links gives smaller pictures" {
   carried = delta_of(release_of(pool[..2]), release_of(pool[2..])).carried
   options = List.filled_by(3, at => List.filled_by(6, number => {
     parent = Size.of(number - 1)
-    Entry { ..carried[at], parent, body: ladder.encode(pool, 2 + at, parent) }
+    Entry { ..carried[at], parent, body: packing.encode(pool, 2 + at, parent) }
   }))
 
   var sizes = List<Size>()

@@ -5,8 +5,8 @@ import ./resource { Resource }
 // Each picture comes below its parent, and one step further in, up to this many steps.
 const max_indent = 8
 
-pub fn text(packed: Resource) -> Text {
-  entries = packed.entries
+pub fn text(stored: Resource) -> Text {
+  entries = stored.entries
   var children = List.filled(entries.size, List<Size>()), to_show = List<Size>()
   for at, entry in reverse entries {
     if entry.parent is some(parent) { children[parent].push(at) } else { to_show.push(at) }
@@ -18,7 +18,7 @@ pub fn text(packed: Resource) -> Text {
     rows.push([
       "{resource.cost(entry.parent, entry.body.size)}",
       "{entry.shape.width}x{entry.shape.height}",
-      "  ".repeat(min(packed.depths[at], max_indent)) + entry.name,
+      "  ".repeat(min(stored.depths[at], max_indent)) + entry.name,
       if entry.parent is some(parent) { entries[parent].name } else { "-" },
     ])
 

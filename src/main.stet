@@ -7,15 +7,15 @@ import parallel
 import system
 import ./changes { Change }
 import ./codec
-import ./ladder
+import ./decoding
 import ./listing
+import ./packing
 import ./picture { Icon }
 import ./png
 import ./release { Release }
 import ./repeats
 import ./resource { Resource }
 import ./stale
-import ./decoding
 
 // Packs all the sizes and themes of a set of icons into one small file, and loses nothing.
 type Command =
@@ -102,7 +102,7 @@ fn pack(folder: cli.File, out: cli.File, link_count: Size) {
 
   // It's the file that the rules about cost are claimed of.
   claim before save(_, contents) {
-    any ladder.pack(_, count) returned made { count == link_count and contents == made.file }
+    any packing.pack(_, count) returned made { count == link_count and contents == made.file }
   }
 
   claim before save(to, _) { to == out }
@@ -115,7 +115,7 @@ fn pack(folder: cli.File, out: cli.File, link_count: Size) {
   }
 
   icons = icons_in(files)
-  packed = ladder.pack(icons, link_count)
+  packed = packing.pack(icons, link_count)
   save(out, packed.file)
   if is_quiet { return }
   png_size = files.sum(((_, contents)) => Int(contents.size))
@@ -177,7 +177,7 @@ fn icons_in(files: [(Text, List<u8>)]) -> List<Icon> {
 fn unpack(file: cli.File, folder: cli.File) -> List<Icon> {
   // Nothing is written until every icon has been decoded and checked.
   claim before io.Folder.open_or_create(_) { decoding.unpack returned _ }
-  claim before decoding.unpack(packed) { last open(file) returned opened and packed == opened }
+  claim before decoding.unpack(stored) { last open(file) returned opened and stored == opened }
 
   // Every write goes through the folder that was named, and a Folder's calls can't leave it.
   claim before io.Folder.open_or_create(path) { path == folder.path() }
@@ -417,8 +417,8 @@ fn get(file: cli.File, name: Str, out: cli.File) {
   claim before save(to, contents) {
     to == out
       and io.is_same_file(file.path(), out.path()) returned false
-      and last open(file) returned packed
-      and last decoding.extract(packed, name) returned some(found)
+      and last open(file) returned stored
+      and last decoding.extract(stored, name) returned some(found)
       and contents == png.encode(found)
   }
 

@@ -1,10 +1,10 @@
 // These tests run the real main on a simulated machine, and span several commands. Each command's
 // own are in commands/.
 import server/scenarios { CommandResult, read_file_bytes, run_command, write_file }
-import ./samples { icon }
 import ./commands/machine {
   ladder_of_icons, picture_in, refusal, with_foreign_resources, with_resource,
 }
+import ./samples { icon }
 
 // Runs a test's commands on a machine whose disk is empty.
 pub fn with_machine(scene: fn()) { scenarios.run(main, autostart: false, scene) }

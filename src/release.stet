@@ -1,36 +1,36 @@
 // Makes the patch from one release's resource to the next, and applies it.
 import sha256 { sha256 }
 import ./changes
+import ./decoding
 import ./delta
-import ./ladder
+import ./packing
 import ./patch { Contents, Invalid, Patch }
 import ./picture { Icon }
 import ./resource { Resource }
-import ./decoding
 
 // A resource that unpacks, with its bytes and its icons.
 pub type Release {
   pub readonly file: List<u8>,
-  pub readonly packed: Resource,
+  pub readonly stored: Resource,
   pub readonly icons: List<Icon>,
 }
   claim changes.have_own_names(@icons)
 
 // The index is accepted, names and all, and every icon decodes.
 pub spec fn unpacks(file: [u8]) -> Bool {
-  resource.read(file) returns packed and decoding.is_undamaged(packed)
+  resource.read(file) returns stored and decoding.is_undamaged(stored)
 }
 
 pub fn Release.of(take file: List<u8>) -> Release {
   claim if succeeds { result.file == old file and unpacks(result.file) }
   claim if succeeds {
-    result.packed == resource.read(result.file) and result.icons == decoding.unpack(result.packed)
+    result.stored == resource.read(result.file) and result.icons == decoding.unpack(result.stored)
   }
 
-  packed = resource.read(file)
-  icons = decoding.unpack(packed)
-  packed.check_folders()
-  Release { file, packed, icons }
+  stored = resource.read(file)
+  icons = decoding.unpack(stored)
+  stored.check_folders()
+  Release { file, stored, icons }
 }
 
 // Returns the patch's file.

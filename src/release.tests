@@ -25,7 +25,7 @@ test "a patch gives the new resource's bytes, whatever links either has" (
 
 // The decoder reads zeros past the end of a body, so these give the same pictures.
 fn padded(release: Release) -> Release {
-  with_entries(release.packed.entries.map(entry => Entry { ..entry, body: entry.body + [0] }))
+  with_entries(release.stored.entries.map(entry => Entry { ..entry, body: entry.body + [0] }))
 }
 
 test "either resource may have bytes that pack wouldn't have written" {
@@ -87,7 +87,7 @@ fn forged(from: Release, take contents: Contents, new_file: [u8]) -> List<u8> {
 }
 
 test "a patch that carries a resource that doesn't unpack is refused" {
-  good = first().packed.entries.first_where(entry => entry.parent is none) else panic("no root")
+  good = first().stored.entries.first_where(entry => entry.parent is none) else panic("no root")
   new_file = resource.write([
     each(
       Entry { ..good, name: "../a.png" },
@@ -102,7 +102,7 @@ test "a patch that carries a resource that doesn't unpack is refused" {
 
 test "a patch can't make one icon's name the folder of another" {
   icons = ["a.png", "a.png/b.png"].map(name => Icon { name, picture: icon(2) })
-  new_file = ladder.pack(icons, 0).file
+  new_file = packing.pack(icons, 0).file
   expect Release.of(new_file) fails resource.Invalid.name_is_folder
   expect apply(first().file, forged(first(), :whole(new_file), new_file)) fails :damaged
 }
@@ -110,7 +110,7 @@ test "a patch can't make one icon's name the folder of another" {
 // The two private-use characters stand for bytes that together are é, which is spelled as itself.
 test "a patch can't give a name that no file could have" {
   icons = ["a.png", "\u{10fec3}\u{10fea9}.png"].map(name => Icon { name, picture: icon(2) })
-  new_file = resource.write(ladder.choose(icons, 0, [[], []]).0)
+  new_file = resource.write(packing.choose(icons, 0, [[], []]).0)
   expect apply(first().file, forged(first(), :whole(new_file), new_file)) fails :impossible_name
 }
 

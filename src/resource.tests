@@ -64,11 +64,11 @@ test "a name that's another's folder is found, whichever names come between them
   all = ["a.png", "a.png-b.png", "a.png.png", "a.png.png/b.png", "a.png/b/c.png", "a.png0.png"]
   subset = each(0..64)
   names = all.filter(name => (subset >> (all.find(name) else 0)) % 2 == 1)
-  packed = read(write(names.map(name => blank(name))))
+  stored = read(write(names.map(name => blank(name))))
   if names.any(name => names.any(other => other.starts_with("{name}/"))) {
-    expect packed.check_folders() fails :name_is_folder
+    expect stored.check_folders() fails :name_is_folder
   } else {
-    packed.check_folders()
+    stored.check_folders()
   }
 }
 

@@ -1,7 +1,7 @@
 // Pictures, entries and releases for the tests of several modules.
 import crc
 import random
-import ./ladder
+import ./packing
 import ./picture { Icon, Picture, Pixel, Plane, Shape, Side, rgba }
 import ./release { Release }
 import ./resource { Entry }
@@ -115,5 +115,5 @@ pub fn blank(name: Str, parent: Size? = none, width: Side = 10, height: Side = 1
 }
 
 pub fn release_of(icons: [Icon], link_count: Size = 8) -> Release {
-  Release.of(ladder.pack(icons, link_count).file)
+  Release.of(packing.pack(icons, link_count).file)
 }

@@ -2,10 +2,10 @@
 // The files here stand for theirs, so never write them again to make a test pass. Undo the change,
 // or else raise the version in resource.stet.
 import random
+import ./decoding
 import ./picture { Icon, Picture, Plane, Side, rgba }
 import ./resource
 import ./samples { icon, named, noise }
-import ./decoding
 
 const small: [u8] = embed "../test/version_1/small.ladder"
 const links: [u8] = embed "../test/version_1/links.ladder"

@@ -4,7 +4,7 @@ import io
 import server/scenarios {
   CommandResult, read_file, read_file_bytes, run_command, start_command, write_file,
 }
-import ../ladder
+import ../packing
 import ../picture { Icon }
 import ../png
 import ../samples { icon }
@@ -91,7 +91,7 @@ test "two runs can replace a link at the same time" with scenarios {
 test "unpack fails if the disk makes one file of two different pictures" with scenarios {
   icons = [Icon { name: "Mail.png", picture: icon(2) }, Icon { name: "mail.png", picture: icon(3) }]
   with_caseless_disk([], () => {
-    write_file("r", ladder.pack(icons, 0).file)
+    write_file("r", packing.pack(icons, 0).file)
     expect run_command("unpack r out") == refusal(2, "out/mail.png: it already exists")
   })
 }
@@ -123,7 +123,7 @@ test "unpack gives each name its own pixels, or names an icon that the disk can'
   })
 
   with_caseless_disk([], () => {
-    write_file("r", ladder.pack(icons, 0).file)
+    write_file("r", packing.pack(icons, 0).file)
     out = io.Folder.open_or_create("out")
     out.make_folders("aPPs")
     for one in old_files { out.save(one.name(), "old") }

@@ -1,5 +1,5 @@
-// Lemmas for the claims in ladder.stet.
-part of ladder
+// Lemmas for the claims in packing.stet.
+part of packing
 
 import ../decoding
 
@@ -97,18 +97,18 @@ spec fn pooled(pool: [Icon], numbers: [Size], at: Int) -> Picture? {
 }
 
 // The entry decodes to its own picture in the pool, if it's given its parent's.
-spec fn link_holds(packed: Resource, pool: [Icon], numbers: [Size], at: Int) -> Bool {
-  entry = packed.entries.get(at) else return false
+spec fn link_holds(stored: Resource, pool: [Icon], numbers: [Size], at: Int) -> Bool {
+  entry = stored.entries.get(at) else return false
   own = pooled(pool, numbers, at) else return false
   parent = entry.parent else return decoding.decoding_of(entry, none) == own
   pooled(pool, numbers, parent) is some(source) and decoding.decoding_of(entry, source) == own
 }
 
-proof fn links_add_up(packed: Resource, pool: [Icon], numbers: [Size], at: Int) {
-  require 0 <= at < packed.entries.size
-  require every other in 0..packed.entries.size { link_holds(packed, pool, numbers, other) }
-  claim decoding.picture_at(packed, at) == pooled(pool, numbers, at)
-  decreases packed.depths[at]
+proof fn links_add_up(stored: Resource, pool: [Icon], numbers: [Size], at: Int) {
+  require 0 <= at < stored.entries.size
+  require every other in 0..stored.entries.size { link_holds(stored, pool, numbers, other) }
+  claim decoding.picture_at(stored, at) == pooled(pool, numbers, at)
+  decreases stored.depths[at]
 
-  if packed.entries[at].parent is some(parent) { links_add_up(packed, pool, numbers, parent) }
+  if stored.entries[at].parent is some(parent) { links_add_up(stored, pool, numbers, parent) }
 }

@@ -1,15 +1,15 @@
 // Packs icons into a resource.
-part cost_rules, proofs/ladder
+part cost_rules, proofs/packing
 
 import parallel
 import ./ancestry
 import ./candidates
 import ./codec
+import ./decoding
 import ./picture { Icon, Picture }
 import ./repeats
 import ./resource { Entry, Resource }
 import ./tree { Link }
-import ./decoding
 
 // `saved` is how many more bytes the file would take if every icon were stored alone.
 pub data Packed { file: List<u8>, saved: Size }
@@ -21,7 +21,7 @@ data Trial { parent: Size?, body: Frozen<List<u8>> }
 pub fn pack(icons: [Icon], link_count: Size) -> Packed {
   // The file gives back every icon exactly. That's checked on each call, since the coder isn't
   // proved.
-  claim resource.read(result.file) returns packed and decoding.stands_for(packed, icons)
+  claim resource.read(result.file) returns stored and decoding.stands_for(stored, icons)
   claim decoding.unpack(resource.read(result.file)) == icons
   claim every icon in icons {
     if decoding.extract(resource.read(result.file), icon.name) returns picture {
@@ -30,10 +30,10 @@ pub fn pack(icons: [Icon], link_count: Size) -> Packed {
   }
 
   // The rules about cost hold of the parents and bodies that are really in the file.
-  spec stored = resource.read(result.file).entries
-  claim result.file == resource.write(stored)
-  claim are_cheapest(stored, icons, 0, candidates.parents_to_try(icons, link_count))
-  claim none_costs_more_than_alone(stored, icons, 0)
+  spec written = resource.read(result.file).entries
+  claim result.file == resource.write(written)
+  claim are_cheapest(written, icons, 0, candidates.parents_to_try(icons, link_count))
+  claim none_costs_more_than_alone(written, icons, 0)
 
   (entries, saved) = choose(icons, 0, candidates.parents_to_try(icons, link_count))
   file = resource.write(entries)
@@ -139,33 +139,33 @@ pub fn encode(icons: [Icon], child: Size, parent: Size?) -> List<u8> {
 
 fn restores(file: [u8], entries: [Entry], icons: [Icon]) -> Bool {
   claim if result {
-    resource.read(file) returns packed
-      and packed.entries == entries
-      and decoding.stands_for(packed, icons)
+    resource.read(file) returns stored
+      and stored.entries == entries
+      and decoding.stands_for(stored, icons)
   }
 
-  packed = resource.read(file) catch _ { return false }
-  packed.entries == entries
+  stored = resource.read(file) catch _ { return false }
+  stored.entries == entries
     and entries.map(entry => entry.name) == icons.map(icon => icon.name)
-    and decodes_to(packed, icons, repeats.originals(icons))
+    and decodes_to(stored, icons, repeats.originals(icons))
 }
 
 // Whether each entry decodes to the picture that has its number in the pool. Unlike `unpack`, this
 // keeps none of them, so many names for one large picture take little memory.
-pub fn decodes_to(packed: Resource, pool: [Icon], numbers: [Size]) -> Bool {
+pub fn decodes_to(stored: Resource, pool: [Icon], numbers: [Size]) -> Bool {
   proved require every number in numbers { number < pool.size }
-  claim if result { decoding.is_undamaged(packed) }
+  claim if result { decoding.is_undamaged(stored) }
   claim if result {
-    every at in 0..packed.entries.size {
-      decoding.picture_at(packed, at) == pooled(pool, numbers, at)
+    every at in 0..stored.entries.size {
+      decoding.picture_at(stored, at) == pooled(pool, numbers, at)
     }
   }
 
-  if numbers.size != packed.entries.size { return false }
+  if numbers.size != stored.entries.size { return false }
 
   // Of the entries that store one picture in the same way, it only has to decode the first.
   alike = repeats.group(List.filled_by(numbers.size, at => {
-    entry = packed.entries[at]
+    entry = stored.entries[at]
     (
       numbers[at],
       entry.parent.map(parent => numbers[parent]),
@@ -175,26 +175,26 @@ pub fn decodes_to(packed: Resource, pool: [Icon], numbers: [Size]) -> Bool {
     )
   }))
 
-  verdicts = parallel.map(alike.firsts, at => is_link_right(packed, pool, numbers, at))
+  verdicts = parallel.map(alike.firsts, at => is_link_right(stored, pool, numbers, at))
   if verdicts.has(false) { return false }
-  prove every at in 0..numbers.size { link_holds(packed, pool, numbers, at) }
+  prove every at in 0..numbers.size { link_holds(stored, pool, numbers, at) }
 
   prove every at in 0..numbers.size {
-    decoding.picture_at(packed, at) == pooled(pool, numbers, at)
+    decoding.picture_at(stored, at) == pooled(pool, numbers, at)
   } by {
-    links_add_up(packed, pool, numbers, at)
+    links_add_up(stored, pool, numbers, at)
   }
 
   true
 }
 
-fn is_link_right(packed: Resource, pool: [Icon], numbers: [Size], at: Int) -> Bool {
-  proved require 0 <= at < numbers.size and numbers.size == packed.entries.size
+fn is_link_right(stored: Resource, pool: [Icon], numbers: [Size], at: Int) -> Bool {
+  proved require 0 <= at < numbers.size and numbers.size == stored.entries.size
   proved require every number in numbers { number < pool.size }
   claim never panics
-  claim if result { link_holds(packed, pool, numbers, at) }
+  claim if result { link_holds(stored, pool, numbers, at) }
 
-  entry = packed.entries[at]
+  entry = stored.entries[at]
   decoded = (if entry.parent is some(parent) {
     decoding.decode(entry, pool[numbers[parent]].picture)
   } else {

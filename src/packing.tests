@@ -1,19 +1,19 @@
 import ./decoding
-import ./scale
 import ./samples { Alias, Sketch, family, icon, named }
+import ./scale
 
 type Sketches = List<Sketch> where it.size <= 5
 type Aliases = List<Alias> where it.size <= 8
 
 test "every icon comes back, with the others or by itself" (sketches: Sketches, link_count: u8) {
   icons = named(sketches.map(sketch => sketch.picture()))
-  packed = resource.read(pack(icons, link_count % 5).file)
-  expect decoding.unpack(packed) == icons
+  stored = resource.read(pack(icons, link_count % 5).file)
+  expect decoding.unpack(stored) == icons
   for wanted in icons {
-    expect decoding.extract(packed, wanted.name) == wanted.picture
+    expect decoding.extract(stored, wanted.name) == wanted.picture
   }
 
-  expect decoding.extract(packed, "other.png") is none
+  expect decoding.extract(stored, "other.png") is none
 }
 
 test "no icon takes more of the file than it does alone" {
@@ -86,10 +86,10 @@ test "pack's last check notices one wrong bit, or a missing icon" {
 
 test "the check of a rebuilt resource notices a wrong picture, body or count" {
   icons = named([icon(4), icon(8), icon(8, :dark)])
-  packed = resource.read(pack(icons, 2).file)
-  expect decodes_to(packed, icons.reversed(), [2, 1, 0])
-  expect not decodes_to(packed, icons, [0, 1, 1]) and not decodes_to(packed, icons, [0, 1])
-  var changed = copy packed.entries
+  stored = resource.read(pack(icons, 2).file)
+  expect decodes_to(stored, icons.reversed(), [2, 1, 0])
+  expect not decodes_to(stored, icons, [0, 1, 1]) and not decodes_to(stored, icons, [0, 1])
+  var changed = copy stored.entries
   changed[each(0..3)].body = [0x55; 9]
   expect not decodes_to(resource.read(resource.write(changed)), icons, [0, 1, 2])
 }
