@@ -1,6 +1,6 @@
 // Picks the links that are worth measuring. It goes by how pictures look, so names don't matter.
 import parallel
-import ./picture { Icon, Pixel, Plane, alpha, blue, green, red, sample }
+import ./picture { Picture, Pixel, Plane, alpha, blue, green, red, sample }
 import ./repeats
 import ./scale
 
@@ -37,11 +37,11 @@ data Match { distance: Int, picture: Size }
 //
 // The original is the first of a set of copies, and the only one that's offered as a parent. No
 // cheaper tree is lost by that, since it predicts as well as the rest, and its number is no longer.
-pub fn parents_to_try(icons: [Icon], count: Size) -> List<List<Size>> {
-  sets = sets_of_copies(icons)
-  likenesses = parallel.map(sets, copies => likeness_of(icons[copies[0]].picture.plane))
+pub fn parents_to_try(pictures: [read Picture], count: Size) -> List<List<Size>> {
+  sets = sets_of_copies(pictures)
+  likenesses = parallel.map(sets, copies => likeness_of(pictures[copies[0]].plane))
   picked = parallel.filled_by(sets.size, own => pick(likenesses, own, count, Set()))
-  var to_try = List.filled(icons.size, List<Size>())
+  var to_try = List.filled(pictures.size, List<Size>())
   for own, copies in sets {
     for child in copies {
       if count > 0 and child != copies[0] { to_try[child].push(copies[0]) }
@@ -56,29 +56,29 @@ pub fn parents_to_try(icons: [Icon], count: Size) -> List<List<Size>> {
 // none. Each of the others, which mustn't be a copy, gets its `namesakes` and `count` more
 // pictures, or all if there aren't that many. Here too, only an original is offered.
 pub fn parents_for_patch(
-  icons: [Icon],
+  pictures: [read Picture],
   known: Size,
   namesakes: [List<Size>],
   count: Size,
 ) -> List<List<Size>> {
-  sets = sets_of_copies(icons)
-  var set_of = List.filled(icons.size, Size(0))
+  sets = sets_of_copies(pictures)
+  var set_of = List.filled(pictures.size, Size(0))
   for own, copies in sets {
     for at in copies { set_of[at] = own }
   }
 
-  likenesses = parallel.map(sets, copies => likeness_of(icons[copies[0]].picture.plane))
-  parallel.filled_by(icons.size, child => {
+  likenesses = parallel.map(sets, copies => likeness_of(pictures[copies[0]].plane))
+  parallel.filled_by(pictures.size, child => {
     if child < known { return List<Size>() }
     given = Set.of(namesakes[child].map(at => set_of[at]))
     pick(likenesses, set_of[child], given.size + count, given).map(other => sets[other][0])
   })
 }
 
-// Groups the positions of equal pictures. Both the sets and their members keep the icons' order.
-fn sets_of_copies(icons: [Icon]) -> List<List<Size>> {
-  originals = repeats.originals(icons)
-  List.filled_by(icons.size, at => Size(at)).group_by(at => originals[at]).values()
+// Groups the positions of equal pictures. Both the sets and their members keep the pictures' order.
+fn sets_of_copies(pictures: [read Picture]) -> List<List<Size>> {
+  originals = repeats.originals(pictures)
+  List.filled_by(pictures.size, at => Size(at)).group_by(at => originals[at]).values()
 }
 
 fn likeness_of(plane: Plane) -> Likeness {

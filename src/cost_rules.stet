@@ -1,35 +1,39 @@
 // The rules about cost in a resource and in a patch. They're stated by what the coder gives for
 // each link, and know nothing of how the links are measured or searched. A patch's reader already
-// has the first `known` icons, so those need no body.
+// has the first `known` pictures, so those need no body.
 part of packing
 
-// Each entry is its icon, coded alone or from one of the parents `to_try`, and no tree of those
+// Each entry is its picture, coded alone or from one of the parents `to_try`, and no tree of those
 // links would cost less.
 pub spec fn are_cheapest(
   entries: [Entry],
-  icons: [Icon],
+  pictures: [read Picture],
   known: Size,
   to_try: [List<Size>],
 ) -> Bool {
-  entries.size == icons.size
+  entries.size == pictures.size
     and (every at, entry in entries {
       is_candidate(to_try, at, entry.parent)
-        and body_from(icons, known, at, entry.parent) == entry.body
+        and body_from(pictures, known, at, entry.parent) == entry.body
     })
     and every other: Plan {
       if is_possible(other, to_try) {
-        resource.total_cost(entries) <= plan_cost(other, icons, known)
+        resource.total_cost(entries) <= plan_cost(other, pictures, known)
       }
     }
 }
 
-pub spec fn none_costs_more_than_alone(entries: [Entry], icons: [Icon], known: Size) -> Bool {
+pub spec fn none_costs_more_than_alone(
+  entries: [Entry],
+  pictures: [read Picture],
+  known: Size,
+) -> Bool {
   every at, entry in entries {
-    resource.stored_size(entry.parent, entry.body.size) <= cost_from(icons, known, at, none)
+    resource.stored_size(entry.parent, entry.body.size) <= cost_from(pictures, known, at, none)
   }
 }
 
-// A parent for each icon, with depths to show that there's no cycle.
+// A parent for each picture, with depths to show that there's no cycle.
 pub data Plan { parents: List<Size?>, depths: List<Size> }
 
 spec fn is_possible(plan: Plan, to_try: [List<Size>]) -> Bool {
@@ -44,20 +48,21 @@ spec fn is_candidate(to_try: [List<Size>], child: Int, parent: Size?) -> Bool {
   own.has(position)
 }
 
-spec fn plan_cost(plan: Plan, icons: [Icon], known: Size) -> Int {
-  range_list(0, icons.size).sum(at => cost_from(icons, known, at, plan.parents.get(at) else none))
+spec fn plan_cost(plan: Plan, pictures: [read Picture], known: Size) -> Int {
+  range_list(0, pictures.size)
+    .sum(at => cost_from(pictures, known, at, plan.parents.get(at) else none))
 }
 
-spec fn cost_from(icons: [Icon], known: Size, child: Int, parent: Size?) -> Int {
-  body = body_from(icons, known, child, parent) else return 0
+spec fn cost_from(pictures: [read Picture], known: Size, child: Int, parent: Size?) -> Int {
+  body = body_from(pictures, known, child, parent) else return 0
   resource.stored_size(parent, body.size)
 }
 
-spec fn body_from(icons: [Icon], known: Size, child: Int, parent: Size?) -> List<u8>? {
+spec fn body_from(pictures: [read Picture], known: Size, child: Int, parent: Size?) -> List<u8>? {
   if child < known { return [] }
-  picture = (try icons.get(child)).picture
+  picture = try pictures.get(child)
   position = parent else return encoding_of(picture, none)
-  encoding_of(picture, (try icons.get(position)).picture)
+  encoding_of(picture, try pictures.get(position))
 }
 
 // Only claims call this. It's optional since the coder isn't proved to return.

@@ -53,7 +53,7 @@ pub fn unpack(stored: Resource) -> List<Icon> fails Damaged {
     invariant has_all_above(stored, pictures, depth)
     invariant every at, known in pictures { known is none or known == picture_at(stored, at) }
 
-    decoded = parallel.map(generation, at => decode_child(stored, at, pictures))
+    decoded = parallel.map(generation, at => decode_child(entries[at], pictures))
 
     prove every index, at in generation { picture_at(stored, at) == decoded[index] }
     for index, picture in take decoded {
@@ -78,20 +78,19 @@ pub fn unpack(stored: Resource) -> List<Icon> fails Damaged {
   icons
 }
 
-fn decode_child(stored: Resource, at: Int, pictures: [Picture?]) -> Picture fails Damaged {
-  proved require every other, known in pictures {
-    known is none or known == picture_at(stored, other)
-  }
-
-  proved require 0 <= at < stored.entries.size
-    and has_all_above(stored, pictures, stored.depths[at])
+// `pictures` has those that have been decoded so far, by the numbers that entries give as parents.
+pub fn decode_child(entry: Entry, pictures: [Picture?]) -> Picture fails Damaged {
+  proved require is_ready(entry, pictures)
   claim never panics
-  claim if succeeds { picture_at(stored, at) == result }
-  claim if fails { not is_undamaged(stored) }
 
-  entry = stored.entries[at]
   position = entry.parent else return decode(entry, none)
   decode(entry, pictures[position] else panic("a parent is in an earlier generation"))
+}
+
+// It has no parent, or one that has been decoded.
+pub spec fn is_ready(entry: Entry, pictures: [Picture?]) -> Bool {
+  parent = entry.parent else return true
+  parent < pictures.size and pictures[parent] is not none
 }
 
 // Decodes one icon, and no others but its ancestors. Returns none if there's no such name.

@@ -12,7 +12,7 @@ test "a delta carries just the pictures that are new, once each, and gives the n
   var expected = from.icons.map(old_icon => old_icon.picture)
   for new_icon in to.icons { expected.push_unique(new_icon.picture) }
   found = delta_of(from, to)
-  expect decode_pool(from.icons, found.carried).map(pooled => pooled.picture) == expected
+  expect decode_pool(from.icons, found.carried) == expected
   expect found.rebuild(from.file) == to.file
 }
 
@@ -23,7 +23,7 @@ test "no other tree of links gives smaller pictures" {
   carried = delta_of(release_of(pool[..2]), release_of(pool[2..])).carried
   options = List.filled_by(3, at => List.filled_by(6, number => {
     parent = Size.of(number - 1)
-    Entry { ..carried[at], parent, body: packing.encode(pool, 2 + at, parent) }
+    Entry { ..carried[at], parent, body: packing.encode(pictures_of(pool), 2 + at, parent) }
   }))
 
   var sizes = List<Size>()

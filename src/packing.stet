@@ -4,17 +4,21 @@ part cost_rules, proofs/packing
 import parallel
 import ./ancestry
 import ./candidates
+import ./checking
 import ./codec
 import ./decoding
-import ./picture { Icon, Picture }
+import ./picture { Icon, Picture, pictures_of }
 import ./repeats
-import ./resource { Entry, Resource }
+import ./resource { Entry }
 import ./tree { Link }
 
 // `saved` is how many more bytes the file would take if every icon were stored alone.
 pub data Packed { file: List<u8>, saved: Size }
 
-// One way to store an icon, which is measured by coding it that way.
+// The entries have no names, which a patch does without and `pack` adds. `saved` is as in Packed.
+pub data Chosen { entries: List<Entry>, saved: Size }
+
+// One way to store a picture, which is measured by coding it that way.
 data Trial { parent: Size?, body: Frozen<List<u8>> }
 
 // Tries each icon alone and from `link_count` others. The icons have to be in order of name.
@@ -32,28 +36,34 @@ pub fn pack(icons: [Icon], link_count: Size) -> Packed {
   // The rules about cost hold of the parents and bodies that are really in the file.
   spec written = resource.read(result.file).entries
   claim result.file == resource.write(written)
-  claim are_cheapest(written, icons, 0, candidates.parents_to_try(icons, link_count))
-  claim none_costs_more_than_alone(written, icons, 0)
+  spec pictures = pictures_of(icons)
+  claim are_cheapest(written, pictures, 0, candidates.parents_to_try(pictures, link_count))
+  claim none_costs_more_than_alone(written, pictures, 0)
 
-  (entries, saved) = choose(icons, 0, candidates.parents_to_try(icons, link_count))
-  file = resource.write(entries)
-  if not restores(file, entries, icons) { panic("the resource doesn't decode to the icons") }
-  Packed { file, saved }
+  to_try = candidates.parents_to_try(pictures_of(icons), link_count)
+  var chosen = choose(pictures_of(icons), 0, to_try)
+  for at, edit entry in chosen.entries { entry.name = icons[at].name }
+  file = resource.write(chosen.entries)
+  if not checking.restores(file, chosen.entries, icons) {
+    panic("the resource doesn't decode to the icons")
+  }
+
+  Packed { file, saved: chosen.saved }
 }
 
-// Returns the entries, and how many bytes their links save. The reader already has the first
-// `known` icons, so those get no body.
-pub fn choose(icons: [Icon], known: Size, to_try: [List<Size>]) -> (List<Entry>, Size) {
-  require to_try.size == icons.size
-  claim are_cheapest(result.0, icons, known, to_try)
-  claim none_costs_more_than_alone(result.0, icons, known)
+// Stores the pictures by the cheapest tree of those links. The reader already has the first
+// `known`, so they get no body.
+pub fn choose(pictures: [read Picture], known: Size, to_try: [List<Size>]) -> Chosen {
+  require to_try.size == pictures.size
+  claim are_cheapest(result.entries, pictures, known, to_try)
+  claim none_costs_more_than_alone(result.entries, pictures, known)
 
-  trials = measure(icons, known, to_try)
+  trials = measure(pictures, known, to_try)
   links = trials.map(own => own.map(trial => trial.link()))
   choices = tree.cheapest(links).choices
-  prove are_priced(links, icons, known, to_try)
+  prove are_priced(links, pictures, known, to_try)
   var entries = List<Entry>(), saved: Size = 0
-  for at, icon in icons {
+  for at, picture in pictures {
     invariant entries.size == at
     invariant every done, entry in entries {
       entry.parent == trials[done][choices[done]].parent
@@ -62,10 +72,10 @@ pub fn choose(icons: [Icon], known: Size, to_try: [List<Size>]) -> (List<Entry>,
 
     trial = trials[at][choices[at]]
     entries.push(Entry {
-      name: icon.name,
-      shape: icon.picture.shape(),
+      name: "",
+      shape: picture.shape(),
       parent: trial.parent,
-      checksum: icon.picture.checksum(),
+      checksum: picture.checksum(),
       body: trial.body.value,
     })
 
@@ -77,8 +87,8 @@ pub fn choose(icons: [Icon], known: Size, to_try: [List<Size>]) -> (List<Entry>,
   }
 
   prove resource.total_cost(entries) == tree.total_cost(links, choices)
-  proof no_plan_costs_under(links, icons, known, to_try, tree.total_cost(links, choices))
-  (entries, saved)
+  proof no_plan_costs_under(links, pictures, known, to_try, tree.total_cost(links, choices))
+  Chosen { entries, saved }
 }
 
 fn Trial.link(self) -> Link {
@@ -87,10 +97,10 @@ fn Trial.link(self) -> Link {
   Link { parent: @parent, cost: resource.cost(@parent, @body.value.size) }
 }
 
-// Returns each icon's trials, of which the first stores it alone.
-fn measure(icons: [Icon], known: Size, to_try: [List<Size>]) -> List<List<Trial>> {
-  claim result.size == icons.size
-  claim are_measured(result, icons, known, to_try)
+// Returns each picture's trials, of which the first stores it alone.
+fn measure(pictures: [read Picture], known: Size, to_try: [List<Size>]) -> List<List<Trial>> {
+  claim result.size == pictures.size
+  claim are_measured(result, pictures, known, to_try)
   claim every child in 0..to_try.size {
     every parent: Size? {
       if is_candidate(to_try, child, parent) { has_trial(result, child, parent) }
@@ -99,11 +109,11 @@ fn measure(icons: [Icon], known: Size, to_try: [List<Size>]) -> List<List<Trial>
 
   // Copies have the same body from any one parent, so that's coded once and shared.
   pairs = pairs_to_try(to_try)
-  originals = repeats.originals(icons)
+  originals = repeats.originals(pictures)
   alike = repeats.group(pairs.map(((child, parent)) => (originals[child], child < known, parent)))
   bodies =
-    parallel.map(alike.firsts, at => Frozen.of(body_for(icons, known, pairs[at].0, pairs[at].1)))
-  var trials = List.filled(icons.size, List<Trial>())
+    parallel.map(alike.firsts, at => Frozen.of(body_for(pictures, known, pairs[at].0, pairs[at].1)))
+  var trials = List.filled(pictures.size, List<Trial>())
   for at, (child, parent) in pairs {
     invariant every done in 0..at { has_trial(trials, pairs[done].0, pairs[done].1) }
 
@@ -126,82 +136,13 @@ fn pairs_to_try(to_try: [List<Size>]) -> List<(Size, Size?)> {
   pairs
 }
 
-fn body_for(icons: [Icon], known: Size, child: Size, parent: Size?) -> List<u8> {
-  claim body_from(icons, known, child, parent) == result
+fn body_for(pictures: [read Picture], known: Size, child: Size, parent: Size?) -> List<u8> {
+  claim body_from(pictures, known, child, parent) == result
 
-  if child < known { [] } else { encode(icons, child, parent) }
+  if child < known { [] } else { encode(pictures, child, parent) }
 }
 
-pub fn encode(icons: [Icon], child: Size, parent: Size?) -> List<u8> {
-  position = parent else return codec.encode(icons[child].picture, none)
-  codec.encode(icons[child].picture, icons[position].picture)
-}
-
-fn restores(file: [u8], entries: [Entry], icons: [Icon]) -> Bool {
-  claim if result {
-    resource.read(file) returns stored
-      and stored.entries == entries
-      and decoding.stands_for(stored, icons)
-  }
-
-  stored = resource.read(file) catch _ { return false }
-  stored.entries == entries
-    and entries.map(entry => entry.name) == icons.map(icon => icon.name)
-    and decodes_to(stored, icons, repeats.originals(icons))
-}
-
-// Whether each entry decodes to the picture that has its number in the pool. Unlike `unpack`, this
-// keeps none of them, so many names for one large picture take little memory.
-pub fn decodes_to(stored: Resource, pool: [Icon], numbers: [Size]) -> Bool {
-  proved require every number in numbers { number < pool.size }
-  claim if result { decoding.is_undamaged(stored) }
-  claim if result {
-    every at in 0..stored.entries.size {
-      decoding.picture_at(stored, at) == pooled(pool, numbers, at)
-    }
-  }
-
-  if numbers.size != stored.entries.size { return false }
-
-  // Of the entries that store one picture in the same way, it only has to decode the first.
-  alike = repeats.group(List.filled_by(numbers.size, at => {
-    entry = stored.entries[at]
-    (
-      numbers[at],
-      entry.parent.map(parent => numbers[parent]),
-      entry.shape,
-      entry.checksum,
-      entry.body[..],
-    )
-  }))
-
-  verdicts = parallel.map(alike.firsts, at => is_link_right(stored, pool, numbers, at))
-  if verdicts.has(false) { return false }
-  prove every at in 0..numbers.size { link_holds(stored, pool, numbers, at) }
-
-  prove every at in 0..numbers.size {
-    decoding.picture_at(stored, at) == pooled(pool, numbers, at)
-  } by {
-    links_add_up(stored, pool, numbers, at)
-  }
-
-  true
-}
-
-fn is_link_right(stored: Resource, pool: [Icon], numbers: [Size], at: Int) -> Bool {
-  proved require 0 <= at < numbers.size and numbers.size == stored.entries.size
-  proved require every number in numbers { number < pool.size }
-  claim never panics
-  claim if result { link_holds(stored, pool, numbers, at) }
-
-  entry = stored.entries[at]
-  decoded = (if entry.parent is some(parent) {
-    decoding.decode(entry, pool[numbers[parent]].picture)
-  } else {
-    decoding.decode(entry, none)
-  }) catch _ {
-    return false
-  }
-
-  decoded == pool[numbers[at]].picture
+pub fn encode(pictures: [read Picture], child: Size, parent: Size?) -> List<u8> {
+  position = parent else return codec.encode(pictures[child], none)
+  codec.encode(pictures[child], pictures[position])
 }

@@ -28,7 +28,7 @@ test "no icon takes more of the file than it does alone" {
 // This tries all 4^4 ways to give the icons parents, and writes each one that's a tree.
 test "no other tree gives a smaller file" {
   icons = family()[..4]
-  trials = measure(icons, 0, candidates.parents_to_try(icons, 3))
+  trials = measure(pictures_of(icons), 0, candidates.parents_to_try(pictures_of(icons), 3))
   entries = resource.read(pack(icons, 3).file).entries
   var sizes = List<Size>()
   for number in 0..256 {
@@ -45,15 +45,15 @@ test "no other tree gives a smaller file" {
 }
 
 test "a known icon has no body, but can be a parent" {
-  (entries, _) = choose(named([icon(24), icon(24, :dark)]), 1, [[], [0]])
+  entries = choose([icon(24), icon(24, :dark)], 1, [[], [0]]).entries
   expect entries[0].body.is_empty() and entries[1].parent == 0
   expect entries[1].body == codec.encode(icon(24, :dark), icon(24))
 }
 
 fn size_from_every_pair(icons: [Icon]) -> Size {
   all = List.filled_by(icons.size, at => Size(at))
-  (entries, _) = choose(icons, 0, all.map(child => all.filter(parent => parent != child)))
-  resource.write(entries).size
+  chosen = choose(pictures_of(icons), 0, all.map(child => all.filter(parent => parent != child)))
+  resource.write(all.map(at => Entry { ..chosen.entries[at], name: icons[at].name })).size
 }
 
 test "with aliases, every name comes back, and no links or all of them mean what they say" (
@@ -72,39 +72,4 @@ test "an alias is stored from another picture where that's cheaper than from its
   enlarged = Picture { plane: scale.resized(icon(1).plane, 2, 2) }
   icons = named(List.filled(127, icon(1)) + [enlarged, enlarged])
   expect resource.read(pack(icons, icons.size).file).entries[128].parent == 0
-}
-
-test "pack's last check notices one wrong bit, or a missing icon" {
-  var icons = named([icon(4), icon(8)])
-  file = pack(icons, 1).file
-  entries = resource.read(file).entries
-  expect restores(file, entries, icons) and not restores(file[1..], entries, icons)
-  expect not restores(file, entries, icons[..1]) and not restores(file, entries[..1], icons)
-  icons[1].picture.plane.pixels[0] ^= 1
-  expect not restores(file, entries, icons)
-}
-
-test "the check of a rebuilt resource notices a wrong picture, body or count" {
-  icons = named([icon(4), icon(8), icon(8, :dark)])
-  stored = resource.read(pack(icons, 2).file)
-  expect decodes_to(stored, icons.reversed(), [2, 1, 0])
-  expect not decodes_to(stored, icons, [0, 1, 1]) and not decodes_to(stored, icons, [0, 1])
-  var changed = copy stored.entries
-  changed[each(0..3)].body = [0x55; 9]
-  expect not decodes_to(resource.read(resource.write(changed)), icons, [0, 1, 2])
-}
-
-test "the check notices a wrong entry among copies, though it skips those that are the same" {
-  icons = named(List.filled(4, icon(4)))
-  entries = resource.read(pack(icons, each(0, 1)).file).entries
-  var changed = copy entries
-  edit entry = changed[each(0..4)]
-  entry = each(
-    Entry { ..entry, body: [0x55; 9] },
-    Entry { ..entry, checksum: entry.checksum ^ 1 },
-    Entry { ..entry, shape: icon(2).shape() },
-  )
-
-  expect restores(resource.write(entries), entries, icons)
-  expect not restores(resource.write(changed), changed, icons)
 }

@@ -33,6 +33,13 @@ pub data Picture { plane: Plane, low_bytes: List<Pixel>? = none }
 // A picture, and its file's path below the folder that's packed.
 pub data Icon { name: Text, picture: Picture }
 
+// Borrows each icon's picture, for code that has no use for the names.
+pub fn pictures_of(icons: [Icon]) -> List<read Picture> {
+  claim result.size == icons.size and every at, icon in icons { result[at] == icon.picture }
+
+  icons.map(icon => icon.picture)
+}
+
 // All that a decoder has to be told about a picture. A deep one has 16 bits to a channel.
 pub data Shape { width: Side, height: Side, is_deep: Bool } where width * height <= max_pixels
 

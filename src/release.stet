@@ -3,7 +3,6 @@ import sha256 { sha256 }
 import ./changes
 import ./decoding
 import ./delta
-import ./packing
 import ./patch { Contents, Invalid, Patch }
 import ./picture { Icon }
 import ./resource { Resource }

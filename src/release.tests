@@ -1,9 +1,10 @@
 import crc
 import ./delta { Delta }
 import ./layout { Edits, Slot }
+import ./packing
 import ./picture { Shape }
 import ./resource { Entry }
-import ./samples { IconSet, icon, named, release_of }
+import ./samples { IconSet, blank, icon, named, release_of }
 
 fn with_entries(entries: [Entry]) -> Release { Release.of(resource.write(entries)) }
 
@@ -109,8 +110,7 @@ test "a patch can't make one icon's name the folder of another" {
 
 // The two private-use characters stand for bytes that together are é, which is spelled as itself.
 test "a patch can't give a name that no file could have" {
-  icons = ["a.png", "\u{10fec3}\u{10fea9}.png"].map(name => Icon { name, picture: icon(2) })
-  new_file = resource.write(packing.choose(icons, 0, [[], []]).0)
+  new_file = resource.write([blank("a.png"), blank("\u{10fec3}\u{10fea9}.png")])
   expect apply(first().file, forged(first(), :whole(new_file), new_file)) fails :impossible_name
 }
 

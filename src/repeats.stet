@@ -1,6 +1,6 @@
 // Finds what's repeated, so that the work for a picture isn't done again for each of its names.
 import parallel
-import ./picture { Icon, Picture }
+import ./picture { Picture }
 
 // Equal keys are in one group. `firsts` has each group's first position, in order, and `group_of`
 // has each position's group.
@@ -26,26 +26,24 @@ pub fn group<K: Key + Copy>(keys: [K]) -> Groups {
   Groups { firsts, group_of }
 }
 
-// Returns for each icon the position of the first that has the same picture.
-pub fn originals(icons: [Icon]) -> List<Size> {
-  claim result.size == icons.size
-  claim every at, first in result {
-    first < icons.size and icons[first].picture == icons[at].picture
-  }
+// Returns for each picture the position of the first that has the same picture.
+pub fn originals(pictures: [read Picture]) -> List<Size> {
+  claim result.size == pictures.size
+  claim every at, first in result { first < pictures.size and pictures[first] == pictures[at] }
 
   // A map of pictures would read them all on one core, so it only gets those that a checksum can't
   // tell from an earlier one.
-  by_checksum = group(parallel.map(icons, icon => icon.picture.checksum()))
+  by_checksum = group(parallel.map(pictures, picture => picture.checksum()))
   guesses = by_checksum.group_of.map(own => by_checksum.firsts[own])
-  are_right = parallel.filled_by(icons.size, at => icons[guesses[at]].picture == icons[at].picture)
+  are_right = parallel.filled_by(pictures.size, at => pictures[guesses[at]] == pictures[at])
   var others = Map<Picture, Size>(), firsts = List<Size>()
-  for at, icon in icons {
-    invariant every seen, first in others { first < icons.size and icons[first].picture == seen }
+  for at, picture in pictures {
+    invariant every seen, first in others { first < pictures.size and pictures[first] == seen }
     invariant firsts.size == at and every done, first in firsts {
-      first < icons.size and icons[first].picture == icons[done].picture
+      first < pictures.size and pictures[first] == pictures[done]
     }
 
-    firsts.push(if are_right[at] { guesses[at] } else { others.get_or_insert(icon.picture, at) })
+    firsts.push(if are_right[at] { guesses[at] } else { others.get_or_insert(picture, at) })
   }
 
   firsts

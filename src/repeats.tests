@@ -1,4 +1,4 @@
-import ./samples { Alias, named }
+import ./samples { Alias, borrowed }
 
 test "each key is in the group of the first that equals it" (numbers: List<u8>) {
   keys = numbers.map(number => number % 5)
@@ -10,5 +10,5 @@ test "each key is in the group of the first that equals it" (numbers: List<u8>) 
 // A transposed picture has the same checksum, though it's no copy.
 test "an icon's original is the first with the same picture" (aliases: List<Alias>) {
   pictures = aliases.map(alias => alias.picture())
-  for at, first in originals(named(pictures)) { expect pictures.find(pictures[at]) == first }
+  for at, first in originals(borrowed(pictures)) { expect pictures.find(pictures[at]) == first }
 }

@@ -98,6 +98,8 @@ pub fn icon(side: Side, theme: Theme = :light, design: Int = 0) -> Picture {
   Picture { plane }
 }
 
+pub fn borrowed(pictures: [Picture]) -> List<read Picture> { pictures.map(picture => picture) }
+
 pub fn named(pictures: [Picture]) -> List<Icon> {
   List.filled_by(pictures.size, at => Icon { name: "{at.zero_pad(4)}.png", picture: pictures[at] })
 }
