@@ -1,7 +1,7 @@
 // Picks the links that are worth measuring. It goes by how pictures look, so names don't matter.
 import parallel
 import ./picture { Picture, Pixel, Plane, alpha, blue, green, red, sample }
-import ./repeats
+import ./repeats { Groups }
 import ./scale
 
 const thumbnail_side = 8
@@ -32,53 +32,49 @@ const turns: [Kind; 8] = [
 
 data Match { distance: Int, picture: Size }
 
+// The pictures to pick from. Copies count as one, so `likenesses` has one for each group of them.
+data Gallery { copies: Groups, likenesses: List<Likeness> }
+
 // Returns each picture's possible parents: `count` that differ from it and from each other, or all
 // of those if there aren't that many. Unless `count` is 0, a copy also gets its original.
-//
-// The original is the first of a set of copies, and the only one that's offered as a parent. No
-// cheaper tree is lost by that, since it predicts as well as the rest, and its number is no longer.
-pub fn parents_to_try(pictures: [read Picture], count: Size) -> List<List<Size>> {
-  sets = sets_of_copies(pictures)
-  likenesses = parallel.map(sets, copies => likeness_of(pictures[copies[0]].plane))
-  picked = parallel.filled_by(sets.size, own => pick(likenesses, own, count, Set()))
-  var to_try = List.filled(pictures.size, List<Size>())
-  for own, copies in sets {
-    for child in copies {
-      if count > 0 and child != copies[0] { to_try[child].push(copies[0]) }
-      for other in picked[own] { to_try[child].push(sets[other][0]) }
-    }
-  }
-
-  to_try
+pub fn for_resource(pictures: [read Picture], count: Size) -> List<List<Size>> {
+  gallery = Gallery.of(pictures)
+  picked = parallel.map(gallery.copies.firsts, original => gallery.parents_for(original, [], count))
+  List.filled_by(pictures.size, child => {
+    original = gallery.copies.first_of(child)
+    var parents = copy picked[gallery.copies.group_of[child]]
+    if count > 0 and child != original { parents.insert(0, original) }
+    parents
+  })
 }
 
 // Returns the possible parents for a patch, whose reader has the first `known` pictures. Those get
 // none. Each of the others, which mustn't be a copy, gets its `namesakes` and `count` more
-// pictures, or all if there aren't that many. Here too, only an original is offered.
-pub fn parents_for_patch(
+// pictures, or all if there aren't that many.
+pub fn for_patch(
   pictures: [read Picture],
   known: Size,
   namesakes: [List<Size>],
   count: Size,
 ) -> List<List<Size>> {
-  sets = sets_of_copies(pictures)
-  var set_of = List.filled(pictures.size, Size(0))
-  for own, copies in sets {
-    for at in copies { set_of[at] = own }
-  }
-
-  likenesses = parallel.map(sets, copies => likeness_of(pictures[copies[0]].plane))
+  gallery = Gallery.of(pictures)
   parallel.filled_by(pictures.size, child => {
-    if child < known { return List<Size>() }
-    given = Set.of(namesakes[child].map(at => set_of[at]))
-    pick(likenesses, set_of[child], given.size + count, given).map(other => sets[other][0])
+    if child < known { List<Size>() } else { gallery.parents_for(child, namesakes[child], count) }
   })
 }
 
-// Groups the positions of equal pictures. Both the sets and their members keep the pictures' order.
-fn sets_of_copies(pictures: [read Picture]) -> List<List<Size>> {
-  originals = repeats.originals(pictures)
-  List.filled_by(pictures.size, at => Size(at)).group_by(at => originals[at]).values()
+fn Gallery.of(pictures: [read Picture]) -> Gallery {
+  copies = repeats.copies(pictures)
+  likenesses = parallel.map(copies.firsts, original => likeness_of(pictures[original].plane))
+  Gallery { copies, likenesses }
+}
+
+// Returns the `given` pictures and `count` look-alikes, each as its original. No cheaper tree is
+// lost by that, since an original predicts as well as its copies, and its number is no longer.
+fn Gallery.parents_for(self, child: Size, given: [Size], count: Size) -> List<Size> {
+  groups = Set.of(given.map(at => @copies.group_of[at]))
+  picked = pick(@likenesses, @copies.group_of[child], groups.size + count, groups)
+  picked.map(group => @copies.firsts[group])
 }
 
 fn likeness_of(plane: Plane) -> Likeness {

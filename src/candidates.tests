@@ -8,7 +8,7 @@ test "each picture gets as many different pictures as were asked for, besides an
 ) {
   count = Size(asked % 12)
   pictures = sketches.map(sketch => sketch.picture()) + aliases.map(alias => alias.picture())
-  for child, parents in parents_to_try(borrowed(pictures), count) {
+  for child, parents in for_resource(borrowed(pictures), count) {
     expect parents.all(parent => parent < pictures.size and parent != child)
     others = parents.map(parent => pictures[parent]).filter(other => other != pictures[child])
     expect others.size == min(count, count_different(pictures) - 1)
@@ -28,7 +28,7 @@ test "in a patch, each new picture gets its namesakes, and as many others as wer
   for sketch in sketches { pictures.push_unique(sketch.picture()) }
   given = if known == 0 { List<Size>() } else { picks.first_items(3).map(at => Size(at % known)) }
   given_pictures = given.map(at => pictures[at])
-  to_try = parents_for_patch(borrowed(pictures), known, List.filled(pictures.size, given), count)
+  to_try = for_patch(borrowed(pictures), known, List.filled(pictures.size, given), count)
   expect to_try.size == pictures.size and to_try[..known].all(parents => parents.is_empty())
   for child in known..pictures.size {
     tried = to_try[child].map(parent => pictures[parent])
@@ -58,7 +58,7 @@ test "among other icons, an icon's own sizes and themes come first" {
     }
   }
 
-  for child, parents in parents_to_try(borrowed(pictures), 5) {
+  for child, parents in for_resource(borrowed(pictures), 5) {
     own = parents.filter(parent => designs[parent] == designs[child])
     side = pictures[child].plane.width
     expect own.any(parent => pictures[parent].plane.width == side)

@@ -4,11 +4,11 @@ part proofs/checking
 import parallel
 import ./decoding { decoding_of, picture_at }
 import ./picture { Icon, Picture, Shape, pictures_of }
-import ./repeats
+import ./repeats { Groups }
 import ./resource { Entry, Resource }
 
-// All that decides whether an entry decodes to its picture. `picture` and `parent` are numbers that
-// only copies share.
+// All that decides whether an entry decodes to its picture. `picture` and `parent` are groups of
+// copies.
 data Coding { picture: Size, parent: Size?, shape: Shape, checksum: u32, body: [u8] }
 
 // Whether the file reads back as those entries, and they decode to those icons.
@@ -20,14 +20,17 @@ pub fn restores(file: [u8], entries: [Entry], icons: [Icon]) -> Bool {
   }
 
   stored = resource.read(file) catch _ { return false }
+  pictures = pictures_of(icons)
   stored.entries == entries
     and entries.map(entry => entry.name) == icons.map(icon => icon.name)
-    and decodes_to(stored, pictures_of(icons))
+    and decodes_to(stored, pictures, repeats.copies(pictures))
 }
 
 // Whether each entry decodes to the picture at its own position. Unlike `unpack`, this keeps none
-// that it decodes, so many names for one large picture take little memory.
-pub fn decodes_to(stored: Resource, pictures: [read Picture]) -> Bool {
+// that it decodes, so many names for one large picture take little memory. `copies` has those
+// that the caller knows of, and only saves time.
+pub fn decodes_to(stored: Resource, pictures: [read Picture], copies: Groups) -> Bool {
+  proved require repeats.join_only_equals(copies, pictures)
   claim if result { decoding.is_undamaged(stored) }
   claim if result {
     pictures.size == stored.entries.size
@@ -37,12 +40,11 @@ pub fn decodes_to(stored: Resource, pictures: [read Picture]) -> Bool {
   if pictures.size != stored.entries.size { return false }
 
   // Of the entries that store one picture in the same way, it only has to decode the first.
-  originals = repeats.originals(pictures)
   alike = repeats.group(List.filled_by(pictures.size, at => {
     entry = stored.entries[at]
     Coding {
-      picture: originals[at],
-      parent: entry.parent.map(parent => originals[parent]),
+      picture: copies.group_of[at],
+      parent: entry.parent.map(parent => copies.group_of[parent]),
       shape: entry.shape,
       checksum: entry.checksum,
       body: entry.body,

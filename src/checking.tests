@@ -11,16 +11,20 @@ test "pack's last check notices one wrong bit, or a missing icon" {
   expect not restores(file, entries, icons)
 }
 
+fn passes(stored: Resource, pictures: [read Picture]) -> Bool {
+  decodes_to(stored, pictures, repeats.copies(pictures))
+}
+
 test "the check of a rebuilt resource notices a wrong picture, body or count" {
   icons = named([icon(4), icon(8), icon(8, :dark)])
   stored = resource.read(pack(icons, 2).file)
   pictures = pictures_of(icons)
-  expect decodes_to(stored, pictures)
-  expect not decodes_to(stored, [pictures[0], pictures[1], pictures[1]])
-    and not decodes_to(stored, pictures[..2])
+  expect passes(stored, pictures)
+  expect not passes(stored, [pictures[0], pictures[1], pictures[1]])
+    and not passes(stored, pictures[..2])
   var changed = copy stored.entries
   changed[each(0..3)].body = [0x55; 9]
-  expect not decodes_to(resource.read(resource.write(changed)), pictures)
+  expect not passes(resource.read(resource.write(changed)), pictures)
 }
 
 test "the check notices a wrong entry among copies, though it skips those that are the same" {

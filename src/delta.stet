@@ -15,6 +15,7 @@ import ./packing
 import ./patch { Invalid }
 import ./picture { Icon, Picture, pictures_of }
 import ./release { Release }
+import ./repeats
 import ./resource { Entry }
 
 const look_alike_count = 8
@@ -31,7 +32,12 @@ data Pool { pictures: List<read Picture>, numbers: List<Size> }
 pub fn between(from: Release, to: Release) -> Delta? {
   // It carries just the pictures that `gather` adds to the old ones, by the cheapest tree of links.
   spec gathered = gather(from.icons, to.icons)
-  spec to_try = parents_to_try(gathered, from.icons, to.icons)
+  spec to_try = candidates.for_patch(
+    gathered.pictures,
+    from.icons.size,
+    gathered.namesakes(from.icons, to.icons),
+    look_alike_count,
+  )
   claim if result is some(found) {
     any tree: List<Entry> {
       tree.size == from.icons.size + found.carried.size
@@ -53,7 +59,9 @@ pub fn between(from: Release, to: Release) -> Delta? {
 
   if write(wanted, pictures_of(to.icons)) != to.file { return none }
   known = from.icons.size
-  chosen = packing.choose(pool.pictures, known, parents_to_try(pool, from.icons, to.icons))
+  namesakes = pool.namesakes(from.icons, to.icons)
+  parents = candidates.for_patch(pool.pictures, known, namesakes, look_alike_count)
+  chosen = packing.choose(pool.pictures, known, parents)
   Delta { edits: wanted.edits_from(from.stored), carried: chosen.entries[known..] }
 }
 
@@ -65,24 +73,22 @@ fn gather(old_icons: [Icon], new_icons: [Icon]) -> Pool {
   // No picture is coded that the old resource has, under any name, and none is coded twice.
   claim are_all_new(result.pictures, old_icons.size)
 
-  var pictures = pictures_of(old_icons), firsts = Map<Picture, Size>(), numbers = List<Size>()
-  for at, icon in reverse old_icons {
-    invariant every later in at..old_icons.size { firsts.has(old_icons[later].picture) }
-
-    firsts[icon.picture] = at
-  }
-
+  known = old_icons.size
+  all = pictures_of(old_icons) + pictures_of(new_icons)
+  copies = repeats.copies(all)
   old_places = places(old_icons.map(icon => icon.name))
-  for icon in new_icons {
-    invariant leads_into(firsts, pictures) and every pooled in pictures { firsts.has(pooled) }
+  var pictures = pictures_of(old_icons), numbers = List<Size>()
+  for at, icon in new_icons {
+    original = copies.first_of(known + at)
 
     // An icon that hasn't changed keeps its own number, even if it's a copy, and so needs no edit.
-    if old_places.get(icon.name) is some(at) and old_icons[at].picture == icon.picture {
-      numbers.push(at)
-    } else if firsts.get(icon.picture) is some(first) {
-      numbers.push(first)
+    if old_places.get(icon.name) is some(place) and copies.first_of(place) == original {
+      numbers.push(place)
+    } else if original < known {
+      numbers.push(original)
+    } else if original < known + at {
+      numbers.push(numbers[original - known])
     } else {
-      firsts[icon.picture] = pictures.size
       numbers.push(pictures.size)
       pictures.push(icon.picture)
     }
@@ -91,15 +97,15 @@ fn gather(old_icons: [Icon], new_icons: [Icon]) -> Pool {
   Pool { pictures, numbers }
 }
 
-// A picture is tried from the old icons that had one of its new names, and from look-alikes.
-fn parents_to_try(pool: Pool, old_icons: [Icon], new_icons: [Icon]) -> List<List<Size>> {
+// Returns for each picture the old icons that had one of its new names.
+fn Pool.namesakes(self, old_icons: [Icon], new_icons: [Icon]) -> List<List<Size>> {
   old_places = places(old_icons.map(icon => icon.name))
-  var namesakes = List.filled(pool.pictures.size, List<Size>())
+  var namesakes = List.filled(@pictures.size, List<Size>())
   for at, icon in new_icons {
-    if old_places.get(icon.name) is some(place) { namesakes[pool.numbers[at]].push(place) }
+    if old_places.get(icon.name) is some(place) { namesakes[@numbers[at]].push(place) }
   }
 
-  candidates.parents_for_patch(pool.pictures, old_icons.size, namesakes, look_alike_count)
+  namesakes
 }
 
 // Returns the new resource's file, having made sure that it unpacks.
@@ -118,7 +124,8 @@ pub fn Delta.rebuild(self, old_file: [u8]) -> List<u8> {
   file = write(wanted, pictures)
   stored = resource.read(file)
   stored.check_folders()
-  if not checking.decodes_to(stored, pictures) { fail Invalid.damaged }
+  copies = repeats.group(wanted.slots.map(slot => slot.picture))
+  if not checking.decodes_to(stored, pictures, copies) { fail Invalid.damaged }
 
   file
 }

@@ -37,10 +37,10 @@ pub fn pack(icons: [Icon], link_count: Size) -> Packed {
   spec written = resource.read(result.file).entries
   claim result.file == resource.write(written)
   spec pictures = pictures_of(icons)
-  claim are_cheapest(written, pictures, 0, candidates.parents_to_try(pictures, link_count))
+  claim are_cheapest(written, pictures, 0, candidates.for_resource(pictures, link_count))
   claim none_costs_more_than_alone(written, pictures, 0)
 
-  to_try = candidates.parents_to_try(pictures_of(icons), link_count)
+  to_try = candidates.for_resource(pictures_of(icons), link_count)
   var chosen = choose(pictures_of(icons), 0, to_try)
   for at, edit entry in chosen.entries { entry.name = icons[at].name }
   file = resource.write(chosen.entries)
@@ -109,8 +109,9 @@ fn measure(pictures: [read Picture], known: Size, to_try: [List<Size>]) -> List<
 
   // Copies have the same body from any one parent, so that's coded once and shared.
   pairs = pairs_to_try(to_try)
-  originals = repeats.originals(pictures)
-  alike = repeats.group(pairs.map(((child, parent)) => (originals[child], child < known, parent)))
+  copies = repeats.copies(pictures)
+  alike =
+    repeats.group(pairs.map(((child, parent)) => (copies.group_of[child], child < known, parent)))
   bodies =
     parallel.map(alike.firsts, at => Frozen.of(body_for(pictures, known, pairs[at].0, pairs[at].1)))
   var trials = List.filled(pictures.size, List<Trial>())

@@ -28,7 +28,7 @@ test "no icon takes more of the file than it does alone" {
 // This tries all 4^4 ways to give the icons parents, and writes each one that's a tree.
 test "no other tree gives a smaller file" {
   icons = family()[..4]
-  trials = measure(pictures_of(icons), 0, candidates.parents_to_try(pictures_of(icons), 3))
+  trials = measure(pictures_of(icons), 0, candidates.for_resource(pictures_of(icons), 3))
   entries = resource.read(pack(icons, 3).file).entries
   var sizes = List<Size>()
   for number in 0..256 {

@@ -6,17 +6,33 @@ import ./picture { Picture }
 // has each position's group.
 pub data Groups { firsts: List<Size>, group_of: List<Size> }
 
-pub fn group<K: Key + Copy>(keys: [K]) -> Groups {
-  claim result.group_of.size == keys.size
-  claim every first in result.firsts { first < keys.size }
-  claim every at, own in result.group_of {
-    own < result.firsts.size and keys[result.firsts[own]] == keys[at]
+// The first position in the same group.
+pub fn Groups.first_of(self, at: Int) -> Size { @firsts[@group_of[at]] }
+
+// Each item equals the first of its group, though equal items may be in different groups.
+pub spec fn join_only_equals<T: Exact>(groups: Groups, items: [T]) -> Bool {
+  groups.group_of.size == items.size
+    and (every first in groups.firsts { first < items.size })
+    and every at, own in groups.group_of {
+      own < groups.firsts.size and items[groups.firsts[own]] == items[at]
+    }
+}
+
+// The first of each item's group is the first item that equals it.
+pub spec fn are_groups_of<T: Exact>(groups: Groups, items: [T]) -> Bool {
+  join_only_equals(groups, items) and every first in groups.firsts {
+    every earlier in 0..first { items[earlier] != items[first] }
   }
+}
+
+pub fn group<K: Key + Copy>(keys: [K]) -> Groups {
+  claim are_groups_of(result, keys)
 
   var by_key = Map<K, Size>(), firsts = List<Size>(), group_of = List<Size>()
   for at, key in keys {
-    invariant group_of.size == at and every first in firsts { first < keys.size }
+    invariant are_groups_of(Groups { firsts, group_of }, keys[..at])
     invariant every seen, own in by_key { own < firsts.size and keys[firsts[own]] == seen }
+    invariant every done in 0..at { by_key.has(keys[done]) }
 
     own = by_key.get_or_insert(key, firsts.size)
     if own == firsts.size { firsts.push(at) }
@@ -26,25 +42,21 @@ pub fn group<K: Key + Copy>(keys: [K]) -> Groups {
   Groups { firsts, group_of }
 }
 
-// Returns for each picture the position of the first that has the same picture.
-pub fn originals(pictures: [read Picture]) -> List<Size> {
-  claim result.size == pictures.size
-  claim every at, first in result { first < pictures.size and pictures[first] == pictures[at] }
+// Groups the pictures that are copies of each other. The first of a group is its original.
+pub fn copies(pictures: [read Picture]) -> Groups {
+  claim are_groups_of(result, pictures)
 
-  // A map of pictures would read them all on one core, so it only gets those that a checksum can't
-  // tell from an earlier one.
+  // `group(pictures)` would read them all on one core. So a key only has the picture itself if that
+  // differs from the first with its checksum.
   by_checksum = group(parallel.map(pictures, picture => picture.checksum()))
-  guesses = by_checksum.group_of.map(own => by_checksum.firsts[own])
-  are_right = parallel.filled_by(pictures.size, at => pictures[guesses[at]] == pictures[at])
-  var others = Map<Picture, Size>(), firsts = List<Size>()
-  for at, picture in pictures {
-    invariant every seen, first in others { first < pictures.size and pictures[first] == seen }
-    invariant firsts.size == at and every done, first in firsts {
-      first < pictures.size and pictures[first] == pictures[done]
+  group(parallel.filled_by(pictures.size, at => {
+    guess = by_checksum.first_of(at)
+    other: read Picture? = if guess == at or pictures[guess] == pictures[at] {
+      none
+    } else {
+      pictures[at]
     }
 
-    firsts.push(if are_right[at] { guesses[at] } else { others.get_or_insert(picture, at) })
-  }
-
-  firsts
+    (guess, other)
+  }))
 }

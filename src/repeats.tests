@@ -8,7 +8,8 @@ test "each key is in the group of the first that equals it" (numbers: List<u8>) 
 }
 
 // A transposed picture has the same checksum, though it's no copy.
-test "an icon's original is the first with the same picture" (aliases: List<Alias>) {
+test "a picture's original is the first that equals it" (aliases: List<Alias>) {
   pictures = aliases.map(alias => alias.picture())
-  for at, first in originals(borrowed(pictures)) { expect pictures.find(pictures[at]) == first }
+  groups = copies(borrowed(pictures))
+  for at, picture in pictures { expect pictures.find(picture) == groups.first_of(at) }
 }

@@ -13,10 +13,6 @@ spec fn are_all_new(pictures: [read Picture], known: Size) -> Bool {
   }
 }
 
-spec fn leads_into(positions: Map<Picture, Size>, pictures: [read Picture]) -> Bool {
-  every picture, at in positions { at < pictures.size and pictures[at] == picture }
-}
-
 spec fn are_children(children: [List<Size>], carried: [Entry], known: Size) -> Bool {
   children.size == carried.size and every parent, own in children {
     every child in own {
