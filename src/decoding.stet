@@ -53,6 +53,10 @@ pub fn unpack(stored: Resource) -> List<Icon> fails Damaged {
     invariant has_all_above(stored, pictures, depth)
     invariant every at, known in pictures { known is none or known == picture_at(stored, at) }
 
+    prove every at in generation {
+      picture_at(stored, at) == decoding_among(entries[at], pictures)
+    }
+
     decoded = parallel.map(generation, at => decode_child(entries[at], pictures))
 
     prove every index, at in generation { picture_at(stored, at) == decoded[index] }
@@ -82,6 +86,8 @@ pub fn unpack(stored: Resource) -> List<Icon> fails Damaged {
 pub fn decode_child(entry: Entry, pictures: [Picture?]) -> Picture fails Damaged {
   proved require is_ready(entry, pictures)
   claim never panics
+  claim if succeeds { decoding_among(entry, pictures) == result }
+  claim if fails { decoding_among(entry, pictures) is none }
 
   position = entry.parent else return decode(entry, none)
   decode(entry, pictures[position] else panic("a parent is in an earlier generation"))

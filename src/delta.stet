@@ -79,6 +79,11 @@ fn gather(old_icons: [Icon], new_icons: [Icon]) -> Pool {
   old_places = places(old_icons.map(icon => icon.name))
   var pictures = pictures_of(old_icons), numbers = List<Size>()
   for at, icon in new_icons {
+    invariant are_all_new(pictures, known)
+    invariant every pooled in pictures {
+      any earlier in 0..known + at { all[earlier] == pooled }
+    }
+
     original = copies.first_of(known + at)
 
     // An icon that hasn't changed keeps its own number, even if it's a copy, and so needs no edit.
@@ -120,7 +125,7 @@ pub fn Delta.rebuild(self, old_file: [u8]) -> List<u8> {
     if slot.parent is some(parent) and parent >= wanted.slots.size { fail Invalid.damaged }
   }
 
-  pictures: List<read Picture> = wanted.slots.map(slot => pool[slot.picture])
+  pictures = pictures_for(wanted.slots, pool)
   file = write(wanted, pictures)
   stored = resource.read(file)
   stored.check_folders()
@@ -173,6 +178,14 @@ fn decode_pool(take old_icons: List<Icon>, carried: [Entry]) -> List<Picture> {
   var pool = List<Picture>()
   for picture in take pictures { pool.push(picture else fail Invalid.damaged) }
   pool
+}
+
+fn pictures_for(slots: [Slot], pool: [Picture]) -> List<read Picture> {
+  proved require every slot in slots { slot.picture < pool.size }
+  claim never panics
+  claim result.size == slots.size and every at, slot in slots { result[at] == pool[slot.picture] }
+
+  slots.map(slot => pool[slot.picture])
 }
 
 // Codes the resource that has that layout. `pictures` has each name's picture.

@@ -14,6 +14,7 @@ pub type Release {
   pub readonly icons: List<Icon>,
 }
   claim changes.have_own_names(@icons)
+  claim @icons.size == @stored.entries.size
 
 // The index is accepted, names and all, and every icon decodes.
 pub spec fn unpacks(file: [u8]) -> Bool {
