@@ -4,4 +4,6 @@ stet 55 sha384:26ddffcae810c9e652173bd82c143449b901fbec22662ef3d37be99e9c436ea6b
 limits src/main.stet
   may edit args
   may read anything  // to see which file a standard stream is, or where a link in FOLDER leads
-  only src/main may use files
+  only src/disk/ may use files
+  only src/disk/install, src/disk/output, src/disk/prune may use files except files.read
+  only src/disk/install may use system.Path.any_links
