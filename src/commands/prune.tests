@@ -91,6 +91,17 @@ test "--prune doesn't remove its input, or the link that named it" with scenario
   })
 }
 
+test "--prune goes on if an icon has replaced a link on the way to the resource" with scenarios {
+  with_resource(() => {
+    write_file("kept/r", read_file_bytes("r") else [])
+    write_file("out/0.png", "old")
+    file_details.make_symlink("../kept", "out/8.PNG")
+    expect run_command("unpack out/8.PNG/r out --prune")
+      == CommandResult { stdout: "removed 0.png\n" }
+    expect read_file_bytes("kept/r") == read_file_bytes("r")
+  })
+}
+
 test "--prune keeps an icon that the disk spells another way" with scenarios {
   names: List<Text> = ["A.png", "apps/b.png", "é.png"]
   with_caseless_disk(names, () => {

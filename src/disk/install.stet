@@ -7,6 +7,7 @@ import system
 import ../decoding
 import ../picture { Icon }
 import ../png
+import ./identity { FileId, are_one_file }
 import ./inputs { WouldOverwrite, open }
 
 // Returns the icons that it wrote.
@@ -64,9 +65,7 @@ pub fn unpack(file: cli.File, folder: cli.File) -> List<Icon> {
     found = target.stat(icon.name)
     is_link = found is some(own) and own.kind is :link
     reached = if is_link { stat_behind_link(folder, icon.name) } else { found }
-    if reached is some(there) and input is some(stat) and there.is_same_file(stat) {
-      fail WouldOverwrite { name: file.text() }
-    }
+    if are_one_file(reached, input) { fail WouldOverwrite { name: file.text() } }
 
     save_icon(target, icon.name, contents[at], is_link)
   }
@@ -123,9 +122,9 @@ fn replace_link(target: io.Folder, name: Str, contents: [u8]) {
 // Fails if the disk has made one file of two icons, as one that ignores case does of A.png and
 // a.png. Each was just saved as a new file, so no two are hard links.
 fn check_kept_apart(target: io.Folder, icons: [Icon]) {
-  var seen = Set<(Int, Int)>()
+  var seen = Set<FileId>()
   for at, stat in stats_at_one_moment(target, icons) {
-    if not seen.add((stat.device, stat.inode)) { fail target.error(icons[at].name, :exists) }
+    if not seen.add(FileId.of(stat)) { fail target.error(icons[at].name, :exists) }
   }
 }
 

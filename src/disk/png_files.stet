@@ -6,6 +6,7 @@ import ../picture { Icon }
 import ../png
 import ../repeats
 import ../resource
+import ./identity { are_one_file }
 import ./inputs { BadInput, WouldOverwrite }
 
 // Returns each file's name and contents, in order of name.
@@ -23,9 +24,7 @@ pub fn read_png_files(folder: Path, out: Path, is_quiet: Bool) -> List<(Text, Li
       continue
     }
 
-    if output is some(other) and other.is_same_file(stat) {
-      fail WouldOverwrite { name: entry.name }
-    }
+    if are_one_file(stat, output) { fail WouldOverwrite { name: entry.name } }
 
     if entry.name.size > resource.max_name_size { fail io.error(entry.path, :invalid) }
     files.push((entry.name, io.read(entry.path)))

@@ -1,10 +1,10 @@
 // Clears a folder of the icons that a release has dropped.
 import cli
-import file_details
 import io
 import ../changes { Change }
 import ../picture { Icon }
 import ../stale
+import ./identity { FileId, are_one_file }
 
 pub data WouldRemove { name: Text }
 
@@ -13,7 +13,8 @@ pub fn prune(file: cli.File, folder: cli.File, icons: [Icon]) {
   // Every removal goes through the folder that was named, and a Folder's calls can't leave it.
   claim before io.Folder.open_to_edit(path) { path == folder.path() }
   claim never uses files except [
-    file_details.metadata,
+    io.stat,
+    io.stat_no_follow,
     io.Folder.open_to_edit,
     io.Folder.walk,
     io.Folder.stat,
@@ -76,16 +77,18 @@ fn names_on_disk(target: io.Folder, entries: [io.Entry], icons: [Icon]) -> Set<T
   }
 
   listed = Set.of(entries.map(entry => entry.name))
-  by_identity = Map.of(entries, entry => ((entry.stat.device, entry.stat.inode), entry.name))
+  by_identity = Map.of(entries, entry => (FileId.of(entry.stat), entry.name))
   var names = Set<Text>()
   for icon in icons {
     name = if listed.has(icon.name) {
       icon.name
     } else {
       stat = target.stat(icon.name) else fail target.error(icon.name, :missing)
-      by_identity.get((stat.device, stat.inode)) else fail target.error(icon.name, :changed)
+      by_identity.get(FileId.of(stat)) else fail target.error(icon.name, :changed)
     }
 
+    // `unpack` saw that each icon has its own file. But another run may have replaced one since the
+    // listing, and reused another's identity. Its real name would then be taken for a stale one.
     if not names.add(name) { fail target.error(icon.name, :exists) }
   }
 
@@ -98,12 +101,11 @@ spec fn is_listed(name: Str, entries: [io.Entry]) -> Bool {
 
 // If the input was named by a link, this protects both the link and the file that it leads to.
 fn protect_from_removal(input: cli.File, target: io.Folder, entries: [io.Entry]) {
-  for follow in [true, false] {
-    found = file_details.metadata(input.path(), follow) else continue
+  file = io.stat(input.path())
+  link = io.stat_no_follow(input.path()) catch io.Error { reason: :not_folder, .. } { none }
+  for found in [file, link] {
     for entry in entries {
-      if entry.stat.device == found.device and entry.stat.inode == found.inode {
-        fail WouldRemove { name: target.name_of(entry.name) }
-      }
+      if are_one_file(entry.stat, found) { fail WouldRemove { name: target.name_of(entry.name) } }
     }
   }
 }
