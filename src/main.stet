@@ -7,7 +7,7 @@ import ./codec
 import ./decoding
 import ./disk/inputs { BadInput, WouldOverwrite, open, open_release, protect, refusal_of }
 import ./disk/install { unpack }
-import ./disk/output { save, streams_taken_by }
+import ./disk/output { Printer, save }
 import ./disk/png_files { icons_in, read_png_files }
 import ./disk/prune { WouldRemove, prune }
 import ./listing
@@ -101,8 +101,8 @@ fn pack(folder: cli.File, out: cli.File, link_count: Size) {
   claim before save(to, _) { to == out }
   claim if succeeds { save returned _ }
 
-  is_quiet = streams_taken_by(out).stderr
-  files = read_png_files(folder.path(), out.path(), is_quiet)
+  printer = Printer.beside(out)
+  files = read_png_files(folder.path(), out.path(), printer)
   if files.is_empty() {
     fail BadInput { message: "{folder.text()} has no PNG files" }
   }
@@ -110,9 +110,8 @@ fn pack(folder: cli.File, out: cli.File, link_count: Size) {
   icons = icons_in(files)
   packed = packing.pack(icons, link_count)
   save(out, packed.file)
-  if is_quiet { return }
   png_size = files.sum(((_, contents)) => Int(contents.size))
-  io.print_error(
+  printer.note(
     "{icons.size.with_noun("picture", "pictures")}: {png_size.with_commas()} bytes as PNG, "
       + "{(packed.file.size + packed.saved).with_commas()} each alone, "
       + "{packed.file.size.with_commas()} packed"
@@ -172,15 +171,11 @@ fn diff(from: cli.File, to: cli.File, out: cli.File) {
   protect(to, out)
   (old_release, new_release) = (open_release(from), open_release(to))
   contents = release.diff(old_release, new_release)
-  taken = streams_taken_by(out)
+  printer = Printer.beside(out)
   save(out, contents)
   found = changes.between(old_release.icons, new_release.icons)
-  lines = changes.text(found)
-  summary = "{changes.counts(found)}: the patch has {contents.size.with_commas()} bytes"
-  if not taken.stdout { io.with_stdout(add => add(lines)) }
-  if not taken.stderr {
-    io.print_error(if taken.stdout { lines + summary } else { summary })
-  }
+  printer.print(changes.text(found))
+  printer.note("{changes.counts(found)}: the patch has {contents.size.with_commas()} bytes")
 }
 
 fn apply(from: cli.File, patch: cli.File, out: cli.File) {

@@ -1,4 +1,4 @@
-// Saves a command's output file, which may be one of the standard streams.
+// Saves a command's output file, which may be one of the standard streams, and prints beside it.
 import cli
 import io
 
@@ -10,16 +10,35 @@ pub fn save(out: cli.File, contents: [u8]) {
   io.save_or_print(out.path(), add => add(contents))
 }
 
-// Whether each standard stream is the output file too, so that printing there would spoil that.
-pub data Streams { stdout: Bool, stderr: Bool }
+// Prints a command's text, but never into a stream that's its output file, which that would spoil.
+pub type Printer { is_stdout_taken: Bool, is_stderr_taken: Bool }
 
 // This has to come before the save, which may put another file at that name.
-pub fn streams_taken_by(out: cli.File) -> Streams {
-  Streams {
+pub fn Printer.beside(out: cli.File) -> Printer {
+  Printer {
     // `save` prints for these two names, whatever the disk has there.
-    stdout: out.text() is "/dev/stdout" | "/dev/fd/1" or shares_bytes(out, "/dev/stdout"),
-    stderr: shares_bytes(out, "/dev/stderr"),
+    is_stdout_taken: out.text() is "/dev/stdout" | "/dev/fd/1" or shares_bytes(out, "/dev/stdout"),
+    is_stderr_taken: shares_bytes(out, "/dev/stderr"),
   }
+}
+
+// Prints whole lines on standard output, or as a note if that's taken.
+pub fn Printer.print(self, lines: Str) {
+  if not @is_stdout_taken {
+    io.with_stdout(add => add(lines))
+  } else if not lines.is_empty() {
+    @note(lines.trim_suffix("\n"))
+  }
+}
+
+// Prints the text and a newline on standard error.
+pub fn Printer.note(self, text: Str) {
+  if not @is_stderr_taken { io.print_error(text) }
+}
+
+// This is for a note that has to stay one line, whatever a name in it holds.
+pub fn Printer.warn(self, line: LogLine) {
+  if not @is_stderr_taken { Log.line(line) }
 }
 
 // A terminal or /dev/null keeps no bytes to spoil.

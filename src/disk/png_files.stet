@@ -8,23 +8,21 @@ import ../repeats
 import ../resource
 import ./identity { are_one_file }
 import ./inputs { BadInput, WouldOverwrite }
+import ./output { Printer }
 
 // Returns each file's name and contents, in order of name.
-pub fn read_png_files(folder: Path, out: Path, is_quiet: Bool) -> List<(Text, List<u8>)> {
-  output = io.stat(out)
+pub fn read_png_files(folder: Path, out: Path, printer: Printer) -> List<(Text, List<u8>)> {
+  old_output = io.stat(out)
   var files = List<(Text, List<u8>)>()
   for entry in io.walk(folder, _ => true) {
     if entry.stat.kind is :folder { continue }
     found = if resource.is_png_name(entry.name) { io.stat(entry.path) } else { none }
     if found is not some(stat) or stat.kind is not :file {
-      if not is_quiet {
-        Log.line("ladder: skipped {system.unquoted_line(entry.name)}, which isn't a PNG file")
-      }
-
+      printer.warn("ladder: skipped {system.unquoted_line(entry.name)}, which isn't a PNG file")
       continue
     }
 
-    if are_one_file(stat, output) { fail WouldOverwrite { name: entry.name } }
+    if are_one_file(stat, old_output) { fail WouldOverwrite { name: entry.name } }
 
     if entry.name.size > resource.max_name_size { fail io.error(entry.path, :invalid) }
     files.push((entry.name, io.read(entry.path)))
