@@ -24,7 +24,6 @@ pub fn between(old_icons: [Icon], new_icons: [Icon]) -> List<Change> {
   new_places = places(new_icons.map(icon => icon.name))
   var changes = List<Change>()
   for done, icon in old_icons {
-    invariant every change in changes { is_so(change, old_icons, new_icons) }
     invariant every change: Change {
       if change.kind is :removed and is_so(change, old_icons[..done], new_icons) {
         changes.has(change)

@@ -79,7 +79,6 @@ fn gather(old_icons: [Icon], new_icons: [Icon]) -> Pool {
   old_places = places(old_icons.map(icon => icon.name))
   var pictures = pictures_of(old_icons), numbers = List<Size>()
   for at, icon in new_icons {
-    invariant are_all_new(pictures, known)
     invariant every pooled in pictures {
       any earlier in 0..known + at { all[earlier] == pooled }
     }

@@ -30,7 +30,6 @@ pub fn group<K: Key + Copy>(keys: [K]) -> Groups {
 
   var by_key = Map<K, Size>(), firsts = List<Size>(), group_of = List<Size>()
   for at, key in keys {
-    invariant are_groups_of(Groups { firsts, group_of }, keys[..at])
     invariant every seen, own in by_key { own < firsts.size and keys[firsts[own]] == seen }
     invariant every done in 0..at { by_key.has(keys[done]) }
 
