@@ -154,8 +154,9 @@ in `pack` or `diff`, the program would panic. That it never does is only tested.
 
 **Everything else is only tested,** including these rules.
 - PNG files are found, read and written exactly, and resources from version 1 still decode.
-- The scaler agrees with a plain version, the candidates are well picked, and counting aliases as
+- The scaler agrees with a plain version, the candidates are look-alikes, and counting aliases as
   one loses no cheaper choice.
+- A patch carries the pictures that were picked, or else the whole resource if that's smaller.
 - The bytes that a command saves are those that reach the disk or the stream. A crash leaves the old
   resource or patch or the whole new one, and running `unpack` again finishes its job.
 - `pack` and `unpack` don't overwrite or remove their input. `unpack` relies on Stet's library to
