@@ -53,11 +53,7 @@ pub fn unpack(stored: Resource) -> List<Icon> fails Damaged {
     invariant has_all_above(stored, pictures, depth)
     invariant every at, known in pictures { known is none or known == picture_at(stored, at) }
 
-    prove every at in generation {
-      picture_at(stored, at) == decoding_among(entries[at], pictures)
-    }
-
-    decoded = parallel.map(generation, at => decode_child(entries[at], pictures))
+    decoded = parallel.map(generation, at => decode_at(stored, at, pictures))
 
     prove every index, at in generation { picture_at(stored, at) == decoded[index] }
     for index, picture in take decoded {
@@ -82,12 +78,25 @@ pub fn unpack(stored: Resource) -> List<Icon> fails Damaged {
   icons
 }
 
+// Its claims say what `decode_child` means in a whole resource, which keeps `unpack`'s proof quick.
+fn decode_at(stored: Resource, at: Int, pictures: [Picture?]) -> Picture fails Damaged {
+  proved require every other, known in pictures {
+    known is none or known == picture_at(stored, other)
+  }
+
+  proved require 0 <= at < stored.entries.size
+    and has_all_above(stored, pictures, stored.depths[at])
+  claim never panics
+  claim if succeeds { picture_at(stored, at) == result }
+  claim if fails { not is_undamaged(stored) }
+
+  decode_child(stored.entries[at], pictures)
+}
+
 // `pictures` has those that have been decoded so far, by the numbers that entries give as parents.
 pub fn decode_child(entry: Entry, pictures: [Picture?]) -> Picture fails Damaged {
   proved require is_ready(entry, pictures)
   claim never panics
-  claim if succeeds { decoding_among(entry, pictures) == result }
-  claim if fails { decoding_among(entry, pictures) is none }
 
   position = entry.parent else return decode(entry, none)
   decode(entry, pictures[position] else panic("a parent is in an earlier generation"))

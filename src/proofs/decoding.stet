@@ -8,13 +8,6 @@ spec fn has_all_above(stored: Resource, pictures: [Picture?], depth: Int) -> Boo
   }
 }
 
-// What the entry decodes to, if it's given the picture that has its parent's number.
-spec fn decoding_among(entry: Entry, pictures: [Picture?]) -> Picture? {
-  position = entry.parent else return decoding_of(entry, none)
-  if position >= pictures.size { return none }
-  decoding_of(entry, try pictures[position])
-}
-
 // Each entry is followed by its parent.
 spec fn is_line(entries: [Entry], line: [Size]) -> Bool {
   (every at in line { at < entries.size })
