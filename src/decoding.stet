@@ -55,6 +55,7 @@ pub fn unpack(stored: Resource) -> List<Icon> fails Damaged {
 
     decoded = parallel.map(generation, at => decode_at(stored, at, pictures))
 
+    // Their parents were right, so this generation is too.
     prove every index, at in generation { picture_at(stored, at) == decoded[index] }
     for index, picture in take decoded {
       invariant has_all_above(stored, pictures, depth)
