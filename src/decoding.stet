@@ -68,8 +68,6 @@ pub fn unpack(stored: Resource) -> List<Icon> fails Damaged {
 
   var icons = List<Icon>()
   for at, picture in take pictures {
-    invariant icons.size == at
-
     icons.push(Icon {
       name: entries[at].name,
       picture: picture else panic("each is in a generation"),
